@@ -1,0 +1,69 @@
+// Reads the CSV files that a spreadsheet saves.
+import csv
+import ./refusal { Refusal, refusal }
+import ./spelling
+
+pub type Row { cells: Map<Text, Text> }
+
+// Returns "" if the cell is blank, or if the sheet leaves this column out.
+pub fn Row.text(self, column: Str) -> Str {
+  if @cells.get(column) is some(cell) { cell } else { "" }
+}
+
+pub fn Row.name(self, column: Str) -> Str {
+  if @text(column).is_empty() { fail refusal("{column} is blank") }
+  @text(column)
+}
+
+pub fn Row.number(self, column: Str, most: Int) -> Int {
+  claim if succeeds { 0 <= result <= most }
+
+  cell = @text(column)
+  if cell.to_int() is some(number) and 0 <= number <= most { return number }
+  fail refusal("{column} must be a whole number from 0 to {most}, not \"{cell}\"")
+}
+
+// Passes each row that isn't blank to `handle`. A refusal gets the number that a spreadsheet shows
+// beside that row.
+pub fn each_row(file: [u8], required: [Str], optional: [Str], handle: fn(Row) fails Refusal) {
+  text = file.utf8() else fail refusal("the sheet isn't UTF-8. Save it as \"CSV UTF-8\"")
+  {
+    var reader = csv.named_reader(text, csv.guess_separator(text))
+    reader.rename_columns(name => name.trim().lower_ascii())
+    check_columns(reader.names, required, optional)
+    while reader.next() {
+      {
+        row = read_row(reader.names, reader.row)
+        if not row.cells.is_empty() { handle(row) }
+      } catch e {
+        fail refusal("row {reader.row_number}: {e.message}")
+      }
+    }
+  } catch csv.ParseError(e) {
+    fail refusal("{e}")
+  }
+}
+
+// An unknown column is refused, since skipping one such as "private" would ignore a family's wish.
+fn check_columns(columns: [Text], required: [Str], optional: [Str]) {
+  for column in required {
+    if not columns.has(column) { fail refusal("the sheet has no \"{column}\" column") }
+  }
+
+  for column in columns {
+    if column.is_empty() or required.has(column) or optional.has(column) { continue }
+    fail refusal("the sheet has an unknown column, \"{column}\"")
+  }
+}
+
+fn read_row(columns: [Text], cells: [Text]) -> Row {
+  var row = Row { cells: Map() }
+  for at, cell in cells {
+    text = spelling.tidy(cell)
+    if text.is_empty() { continue }
+    if columns[at].is_empty() { fail refusal("\"{text}\" is in a column with no heading") }
+    row.cells[columns[at]] = text
+  }
+
+  row
+}

@@ -1,0 +1,45 @@
+// Names are typed afresh every season, so the book keeps the first spelling that it saw of each,
+// and whatever is typed later is turned into that. The rest of the program compares names exactly.
+import unicode
+import ./refusal { refusal }
+
+// Returns the text on one line, with single spaces between its words.
+pub fn tidy(typed: Str) -> Text {
+  text = unicode.words(typed).join(" ")
+  if text.chars.any(c => c.is_unsafe_to_print()) {
+    fail refusal("\"{text}\" has a control character in it")
+  }
+
+  text
+}
+
+// Accents and apostrophes tell Quechua and Aymara words apart, so they count. Which of the
+// apostrophes a keyboard or a spreadsheet chose doesn't.
+fn key(name: Str) -> Text {
+  var text = unicode.name_key(unicode.words(name).join(" "))
+  for apostrophe in ["’", "‘", "ʼ", "´", "`"] { text = text.replace(apostrophe, "'") }
+  text
+}
+
+pub type Spellings { by_key: Map<Text, Text> }
+
+pub fn Spellings.new(known: [Text]) -> Spellings {
+  Spellings { by_key: Map.of(known, name => (key(name), name)) }
+}
+
+// Returns the known spelling of a name. A new name becomes known as it was typed.
+pub fn Spellings.adopt(edit self, typed: Str) -> Text { @by_key.get_or_insert(key(typed), typed) }
+
+test "case, spaces and the kind of apostrophe don't make a new name" {
+  var spellings = Spellings(["Q'ello Runtu", "Imilla Ñawi"])
+  expect spellings.adopt("q’ello  RUNTU") == "Q'ello Runtu"
+  expect spellings.adopt("imilla n\u{303}awi") == "Imilla Ñawi"
+}
+
+test "names that only look alike stay apart" {
+  var spellings = Spellings(["Q'ello Runtu", "Imilla Ñawi"])
+  for name in ["Qello Runtu", "Imilla Nawi", "Q'ello"] { expect spellings.adopt(name) == name }
+}
+
+expect tidy(" Puka\u{a0}\n Mama ") == "Puka Mama"
+expect tidy("Puka\u{1b}[2J") fails _
