@@ -1,8 +1,10 @@
 import cli
 import io
 import system
+import time
+import ./book { Year }
 import ./recording
-import ./refusal { Refusal }
+import ./refusal { Refusal, refusal }
 import ./storage
 
 // Follows native potato varieties from season to season, and suggests gifts of seed.
@@ -13,10 +15,20 @@ data Options {
 
 type Command =
   | families(sheet: cli.FileOrDash)  // add or update members, from a CSV sheet
+  | harvest(year: Year, sheet: cli.FileOrDash, Recording)  // record a harvest, from a CSV sheet
+
+data Recording {
+  correct: Bool,  // replace rows that were recorded differently
+}
 
 Options is cli.Cli { book as "--book FILE", command as "COMMAND" }
 
 fn read_sheet(sheet: cli.FileOrDash) -> List<u8> { io.reader_or_stdin(sheet.path()).read_all() }
+
+// A harvest in a mistyped year, such as 2062, would hide every later one.
+fn check_has_begun(year: Year) {
+  if year > time.date(Clock.now()).year { fail refusal("{year} hasn't begun yet") }
+}
 
 // Carries out the command, and returns what to print.
 fn run(options: Options) -> Text {
@@ -25,6 +37,14 @@ fn run(options: Options) -> Text {
     :families(sheet) => {
       file = read_sheet(sheet)
       storage.change(path, (edit book) => recording.record_families(edit book, file))
+    }
+    :harvest(year, sheet, how) => {
+      check_has_begun(year)
+      file = read_sheet(sheet)
+      storage.change(
+        path,
+        (edit book) => recording.record_harvest(edit book, year, file, how.correct),
+      )
     }
   }
 }

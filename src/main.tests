@@ -13,6 +13,8 @@ const families = """
   Yupanqui,Ocongate,4100
   """
 
+const harvest_columns = "family,variety,tubers,offered,fared,tip"
+
 // Runs a command that has to succeed, and returns what it prints.
 fn papa(arguments: Str, input: Str = "") -> Text {
   outcome = run_command(arguments, input: input)
@@ -28,6 +30,8 @@ fn refused(arguments: Str, input: [u8] = []) -> Text {
   expect read_file("potatoes.json") == before
   outcome.stderr.trim_prefix("papa: ").trim_suffix("\n")
 }
+
+fn harvest(year: Int, rows: Str) { _ = papa("harvest {year} -", "{harvest_columns}\n{rows}") }
 
 // Runs a test's commands on a machine whose book has the five families.
 fn with_families(scene: fn()) {
@@ -68,6 +72,50 @@ test "a sheet with a mistake is refused whole" with scenarios {
   })
 }
 
+test "a harvest sheet points out the names that are new" with scenarios {
+  with_families(() => {
+    harvest(2021, "Quispe,Puka,40,,,")
+    expect papa("harvest 2022 -", "{harvest_columns}\nquispe,PUKA,9,,Good,\nMamani,Puca,5,1,,")
+      == "Recorded 2 rows for 2022.\nNew names (check the spelling): Puca"
+  })
+}
+
+test "a recorded harvest changes only with --correct" with scenarios {
+  with_families(() => {
+    harvest(2022, "Quispe,Puka,40,,,")
+    before = read_file("potatoes.json")
+    harvest(2022, "Quispe,Puka,40,,,")
+    expect read_file("potatoes.json") == before
+
+    sheet = "{harvest_columns}\nQuispe,Puka,45,,,"
+    expect refused("harvest 2022 -", sheet)
+      == "row 2: Quispe's Puka is already recorded for 2022. To change it, add --correct"
+    expect papa("harvest 2022 - --correct", sheet) == "Recorded 1 row for 2022."
+    expect read_file("potatoes.json") == before?.replace(":40,", ":45,")
+  })
+}
+
+table BadHarvest | row: Str             | reason: Str {
+  stranger       | "Apaza,Puka,5,,,"    | `no family is called "Apaza"`
+  twice          | "Quispe,puka,5,,,"   | "Quispe's Puka is listed twice"
+  generous       | "Mamani,Puka,5,6,,"  | "Mamani offers 6 tubers, but has only 5"
+  uncounted      | "Mamani,Puka,,,,"    | `tubers must be a whole number from 0 to 1000000000, not ""`
+  negative       | "Mamani,Puka,5,-1,," | `offered must be a whole number from 0 to 1000000000, not "-1"`
+}
+
+test "a harvest with a mistake is refused whole" with scenarios {
+  with_families(() => {
+    start = "{harvest_columns}\nQuispe,Puka,40,,,\n"
+    for bad in BadHarvest.all {
+      expect refused("harvest 2022 -", "{start}{bad.row}") == "row 3: {bad.reason}"
+    }
+
+    expect refused("harvest 2022 -", "{start}Mamani,Puka,5,,so-so,")
+      .starts_with("row 3: fared must be blank or one of good, fair, poor, frost")
+    expect refused("harvest 2962 -", start) == "2962 hasn't begun yet"
+  })
+}
+
 test "a damaged book is never written over" with scenarios {
   with_families(() => {
     write_file("potatoes.json", each("", "\{}", `{"families":{"Quispe"`))
@@ -100,9 +148,10 @@ test "a reader that goes away ends the tool with 141" with scenarios {
 }
 
 // One use of each command that writes.
-table Change | arguments: Str | input: Str {
-  new_family | "families -"   | "family,valley,altitude\nCcori,Lares,3600"
-  moved      | "families -"   | "family,valley,altitude\nQuispe,Pisac,3600"
+table Change | arguments: Str   | input: Str {
+  new_family | "families -"     | "family,valley,altitude\nCcori,Lares,3600"
+  moved      | "families -"     | "family,valley,altitude\nQuispe,Pisac,3600"
+  harvest    | "harvest 2022 -" | "family,variety,tubers,offered,fared\nQuispe,Puka,40,10,good"
 }
 
 test "two commands at once act as if one ran after the other" (first: Change, second: Change)

@@ -1,8 +1,8 @@
 // Copies the secretary's sheets into the book. Each function returns what to tell the secretary.
 // One that fails may have changed the book in part, so that book mustn't be saved.
-import ./book { Book, Home, max_altitude }
+import ./book { Book, Harvest, Home, Outcome, Year, max_altitude, max_tubers }
 import ./refusal { refusal }
-import ./sheet
+import ./sheet { Row }
 import ./spelling { Spellings }
 
 pub fn record_families(edit book: Book, file: [u8]) -> Text {
@@ -25,4 +25,62 @@ pub fn record_families(edit book: Book, file: [u8]) -> Text {
   }
 
   lines.join("\n")
+}
+
+// A row may only replace a different one if `is_correction`, since a sheet that's given the wrong
+// year would otherwise erase that year's records.
+pub fn record_harvest(edit book: Book, year: Year, file: [u8], is_correction: Bool) -> Text {
+  families = Spellings(book.families.keys())
+  known_names = book.names.keys()
+  var names = Spellings(known_names), seen = Set<(Text, Text)>()
+  required = ["family", "variety", "tubers", "offered", "fared"]
+  sheet.each_row(file, required, ["altitude", "tip"], row => {
+    family = member(families, row.name("family"))
+    name = names.adopt(row.name("variety"))
+    if not seen.add((family, name)) { fail refusal("{family}'s {name} is listed twice") }
+    harvest = read_harvest(row, year, family, book.families[family])
+    if not is_correction and book.harvest(name, year, family) is some(was) and was != harvest {
+      fail refusal("{family}'s {name} is already recorded for {year}. To change it, add --correct")
+    }
+
+    book.set_harvest(name, harvest)
+  })
+
+  "Recorded {seen.size.with_noun("row", "rows")} for {year}.{new_names_note(book, known_names)}"
+}
+
+fn read_harvest(row: Row, year: Year, family: Str, home: Home) -> Harvest {
+  tubers = row.number("tubers", max_tubers)
+  offered = row.optional_number("offered", max_tubers) else 0
+  if offered > tubers {
+    fail refusal("{family} offers {offered} tubers, but has only {tubers}")
+  }
+
+  Harvest {
+    year,
+    family,
+    tubers,
+    offered,
+    altitude: row.optional_number("altitude", max_altitude) else home.altitude,
+    fared: read_outcome(row.text("fared")),
+    tip: if row.text("tip").is_empty() { none } else { row.text("tip") },
+  }
+}
+
+fn read_outcome(cell: Str) -> Outcome? {
+  if cell.is_empty() { return none }
+  if Outcome.from_name(cell.lower_ascii()) is some(outcome) { return outcome }
+  choices = Outcome.all.map(outcome => outcome.name).join(", ")
+  fail refusal("fared must be blank or one of {choices}, not \"{cell}\"")
+}
+
+fn member(families: Spellings, typed: Str) -> Text {
+  families.find(typed) else fail refusal("no family is called \"{typed}\"")
+}
+
+// A misspelled name would count as a variety of its own, so the secretary gets to look them over.
+fn new_names_note(book: Book, known_names: [Text]) -> Text {
+  known = Set.of(known_names)
+  added = book.names.keys().filter(name => not known.has(name))
+  if added.is_empty() { "" } else { "\nNew names (check the spelling): {added.join(", ")}" }
 }

@@ -23,6 +23,12 @@ pub fn Row.number(self, column: Str, most: Int) -> Int {
   fail refusal("{column} must be a whole number from 0 to {most}, not \"{cell}\"")
 }
 
+pub fn Row.optional_number(self, column: Str, most: Int) -> Int? {
+  claim if succeeds and result is some(number) { 0 <= number <= most }
+
+  if @text(column).is_empty() { none } else { @number(column, most) }
+}
+
 // Passes each row that isn't blank to `handle`. A refusal gets the number that a spreadsheet shows
 // beside that row.
 pub fn each_row(file: [u8], required: [Str], optional: [Str], handle: fn(Row) fails Refusal) {

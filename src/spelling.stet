@@ -27,6 +27,8 @@ pub fn Spellings.new(known: [Text]) -> Spellings {
   Spellings { by_key: Map.of(known, name => (key(name), name)) }
 }
 
+pub fn Spellings.find(self, typed: Str) -> Text? { copy try @by_key.get(key(typed)) }
+
 // Returns the known spelling of a name. A new name becomes known as it was typed.
 pub fn Spellings.adopt(edit self, typed: Str) -> Text { @by_key.get_or_insert(key(typed), typed) }
 
