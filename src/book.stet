@@ -54,3 +54,20 @@ pub fn Book.set_harvest(edit self, name: Str, take harvest: Harvest) {
   records.harvests.retain(each => each.year != harvest.year or each.family != harvest.family)
   records.harvests.push(harvest)
 }
+
+// The year of the latest harvest, which is the one that every report is about.
+pub fn Book.season(self) -> Year? {
+  @names.filter_map((_, records) => records.harvests.map(harvest => harvest.year).max()).max()
+}
+
+// The families that reported anything for that year.
+pub fn Book.reporters(self, year: Year) -> Set<Text> {
+  var reporters = Set<Text>()
+  for _, records in @names {
+    for harvest in records.harvests {
+      if harvest.year == year { reporters.add(harvest.family) }
+    }
+  }
+
+  reporters
+}

@@ -2,9 +2,10 @@ import cli
 import io
 import system
 import time
-import ./book { Year }
+import ./book { Book, Year }
 import ./recording
 import ./refusal { Refusal, refusal }
+import ./status { status }
 import ./storage
 
 // Follows native potato varieties from season to season, and suggests gifts of seed.
@@ -16,6 +17,11 @@ data Options {
 type Command =
   | families(sheet: cli.FileOrDash)  // add or update members, from a CSV sheet
   | harvest(year: Year, sheet: cli.FileOrDash, Recording)  // record a harvest, from a CSV sheet
+  | status(Listing)  // list the varieties that are at risk, unknown or lost
+
+data Listing {
+  all: Bool,  // list the secure varieties too
+}
 
 data Recording {
   correct: Bool,  // replace rows that were recorded differently
@@ -28,6 +34,10 @@ fn read_sheet(sheet: cli.FileOrDash) -> List<u8> { io.reader_or_stdin(sheet.path
 // A harvest in a mistyped year, such as 2062, would hide every later one.
 fn check_has_begun(year: Year) {
   if year > time.date(Clock.now()).year { fail refusal("{year} hasn't begun yet") }
+}
+
+fn season(book: Book) -> Year {
+  book.season() else fail refusal("no harvest is recorded yet")
 }
 
 // Carries out the command, and returns what to print.
@@ -45,6 +55,10 @@ fn run(options: Options) -> Text {
         path,
         (edit book) => recording.record_harvest(edit book, year, file, how.correct),
       )
+    }
+    :status(listing) => {
+      book = storage.load(path)
+      status(book, season(book), listing.all)
     }
   }
 }

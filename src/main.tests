@@ -116,6 +116,33 @@ test "a harvest with a mistake is refused whole" with scenarios {
   })
 }
 
+test "status lists the varieties that need care, and who didn't report" with scenarios {
+  with_families(() => {
+    expect refused("status") == "no harvest is recorded yet"
+    harvest(2022, """
+      Quispe,Puka,40,,,
+      Mamani,Puka,20,,,
+      Quispe,Yana,12,,,
+      Huaman,Ruki,0,,frost,
+      Huaman,Imilla,80,,,
+      Mamani,Imilla,90,,,
+      """)
+    harvest(2021, "Quispe,Puka,100,,,\nHuaman,Ruki,30,,,\nYupanqui,Suytu,8,,,\nCondori,Yana,9,,,")
+    expect papa("status") == """
+      After the 2022 harvest: 2 at risk, 1 unknown, 1 lost, 1 secure.
+
+      Variety  Tubers  Families  Unknown  Valleys  State
+      Yana         12         1        1        1  known only in Lares, few tubers
+      Puka         60         2        0        2  dwindling (100 to 40 since 2021)
+      Suytu         ?         0        1        0  unknown
+      Ruki          0         0        0        0  lost
+
+      Didn't report, so unknown: Condori, Yupanqui
+      """
+    expect papa("status --all").contains("Imilla      170         2        0        2  secure")
+  })
+}
+
 test "a damaged book is never written over" with scenarios {
   with_families(() => {
     write_file("potatoes.json", each("", "\{}", `{"families":{"Quispe"`))

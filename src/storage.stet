@@ -4,6 +4,8 @@ import json
 import ./book { Book }
 import ./refusal { Refusal, refusal }
 
+pub fn load(path: Path) -> Book { decode(io.read(path)) }
+
 // Saves all of a change or none of it, while other runs wait, and returns the change's message.
 pub fn change(path: Path, apply: readonly fn(edit Book) -> Text fails Refusal) -> Text {
   var message = ""

@@ -1,0 +1,17 @@
+// Builds records for the tests.
+import ./book { Harvest, Home, Tubers, Year }
+
+pub fn homes() -> Map<Text, Home> {
+  Map.of_pairs([
+    ("Quispe", Home { valley: "Lares", altitude: 3900 }),
+    ("Huaman", Home { valley: "Lares", altitude: 3800 }),
+    ("Mamani", Home { valley: "Pisac", altitude: 3850 }),
+    ("Condori", Home { valley: "Pisac", altitude: 3300 }),
+    ("Yupanqui", Home { valley: "Ocongate", altitude: 4100 }),
+  ])
+}
+
+pub fn grew(year: Year, family: Str, tubers: Tubers, offered: Tubers = 0) -> Harvest {
+  altitude = homes()[family].altitude
+  Harvest { year, family, tubers, offered, altitude, fared: none, tip: none }
+}

@@ -1,0 +1,143 @@
+// Works out how one variety stands in the latest season, from its records.
+import ./book { Harvest, Home, Records, Year }
+
+const few_tubers = 30
+const years_compared = 3
+
+// Both totals are for the same families.
+pub data Decline { since: Int, from: Int, to: Int }
+
+pub type Risk = one_valley(Text) | dwindling(Decline) | scarce
+
+// `unknown` means that nobody has counted any this season, but somebody may still have it.
+pub type State = lost | unknown | growing(risks: List<Risk>)
+
+pub data Survey {
+  stock: Map<Text, Int>,  // The tubers of each family that's known to have some.
+  unknown: List<Text>,    // The other families that may have some.
+  valleys: Set<Text>,     // Where the families in `stock` live.
+  state: State,
+}
+
+pub fn Survey.tubers(self) -> Int { @stock.values().sum() }
+
+spec fn reported_none_after(harvests: [Harvest], family: Text, year: Int) -> Bool {
+  any later in harvests {
+    later.family == family and later.tubers == 0 and later.year > year
+  }
+}
+
+// The family had seed once, and hasn't said since that it has none.
+spec fn may_have(records: Records, family: Text) -> Bool {
+  any harvest in records.harvests {
+    harvest.family == family
+      and harvest.tubers > 0
+      and not reported_none_after(records.harvests, family, harvest.year)
+  }
+}
+
+pub fn survey(records: Records, homes: Map<Text, Home>, season: Year) -> Survey {
+  // A variety is lost just when every family that had it has since reported none.
+  claim (result.state is :lost) == not any family: Text { may_have(records, family) }
+
+  // Silence never loses a variety: it's enough that a family had some when it last mentioned it.
+  claim every last in records.harvests {
+    if last.tubers > 0
+        and records.harvests.all(other => other.family != last.family or other.year <= last.year) {
+      result.state is not :lost
+    }
+  }
+
+  keepers = find_keepers(records)
+  prove every harvest in records.harvests {
+    keepers.has(harvest.family) == may_have(records, harvest.family)
+  }
+
+  stock = count(records, season).filter((_, tubers) => tubers > 0)
+  valleys = Set.of(stock.map((family, _) => homes[family].valley))
+  state: State = if keepers.is_empty() {
+    :lost
+  } else if stock.is_empty() {
+    :unknown
+  } else {
+    :growing(find_risks(stock, valleys, find_decline(records, keepers, season)))
+  }
+
+  Survey {
+    stock,
+    unknown: keepers.keys().filter(family => not stock.has(family)).sorted(),
+    valleys,
+    state,
+  }
+}
+
+fn find_keepers(records: Records) -> Set<Text> {
+  claim every family: Text { result.has(family) == may_have(records, family) }
+
+  ran_out = last_empty_years(records)
+  var keepers = Set<Text>()
+  for harvest in records.harvests {
+    if harvest.tubers > 0 and (ran_out.get(harvest.family) else 0) <= harvest.year {
+      keepers.add(harvest.family)
+    }
+  }
+
+  keepers
+}
+
+// Returns the last year in which each family reported no tubers.
+fn last_empty_years(records: Records) -> Map<Text, Int> {
+  claim every family: Text, year: Year {
+    ((result.get(family) else 0) > year) == reported_none_after(records.harvests, family, year)
+  }
+
+  var years = Map<Text, Int>()
+  for at, harvest in records.harvests {
+    invariant every family: Text, year: Year {
+      ((years.get(family) else 0) > year)
+        == reported_none_after(records.harvests[..at], family, year)
+    }
+
+    if harvest.tubers == 0 and harvest.year > (years.get(harvest.family) else 0) {
+      years[harvest.family] = harvest.year
+    }
+  }
+
+  years
+}
+
+// Returns the tubers that each family counted in that year.
+fn count(records: Records, year: Int) -> Map<Text, Int> {
+  var tubers = Map<Text, Int>()
+  for harvest in records.harvests {
+    if harvest.year == year { tubers.get_or_insert(harvest.family, 0) += harvest.tubers }
+  }
+
+  tubers
+}
+
+fn find_risks(stock: Map<Text, Int>, valleys: Set<Text>, decline: Decline?) -> List<Risk> {
+  var risks = List<Risk>()
+  if valleys.keys() is [valley] { risks.push(:one_valley(valley)) }
+  if decline is some(fall) { risks.push(:dwindling(fall)) }
+  if stock.values().sum() < few_tubers { risks.push(:scarce) }
+  risks
+}
+
+// Finds the latest of the last few years since which the tubers have fallen by a third or more.
+// A family that may have seed but didn't count it is left out, so silence never looks like a fall.
+fn find_decline(records: Records, keepers: Set<Text>, season: Year) -> Decline? {
+  now = count(records, season)
+  for since in reverse season - years_compared..season {
+    var from = 0, to = 0
+    for family, tubers in count(records, since) {
+      if keepers.has(family) and not now.has(family) { continue }
+      from += tubers
+      to += now.get(family) else 0
+    }
+
+    if from > 0 and to * 3 <= from * 2 { return Decline { since, from, to } }
+  }
+
+  none
+}

@@ -1,0 +1,45 @@
+import ./samples { grew, homes }
+
+fn state(harvests: [Harvest]) -> State { survey(Records { harvests }, homes(), 2022).state }
+
+// Quispe and Mamani live in different valleys, and each has this many in 2022.
+fn state_with_both(tubers: Int, earlier: [Harvest]) -> State {
+  state(earlier + [grew(2022, "Quispe", tubers), grew(2022, "Mamani", tubers)])
+}
+
+test "a variety is lost only once each of its families has reported none" {
+  had = [grew(1990, "Quispe", 1), grew(2021, "Mamani", 50)]
+  expect state(had) == :unknown
+  expect state(had + [grew(2022, "Mamani", 0)]) == :unknown
+  expect state(had + [grew(2022, "Mamani", 0), grew(1989, "Quispe", 0)]) == :unknown
+  expect state(had + [grew(2022, "Mamani", 0), grew(1991, "Quispe", 0)]) == :lost
+}
+
+test "a valley counts only if a family there has tubers now" {
+  lares = [grew(2022, "Quispe", 50), grew(2022, "Huaman", 50)]
+  expect state(lares + [grew(2022, "Mamani", 1)]) == :growing([])
+  expect state(lares + [grew(2022, "Mamani", 0)]) == :growing([:one_valley("Lares")])
+  expect state(lares + [grew(2021, "Mamani", 900)]) == :growing([:one_valley("Lares")])
+}
+
+test "under 30 tubers are few" {
+  expect state_with_both(15, []) == :growing([])
+  expect state([grew(2022, "Quispe", 15), grew(2022, "Mamani", 14)]) == :growing([:scarce])
+}
+
+test "a fall of a third within three years is dwindling" {
+  for year in 2019..=2021 {
+    expect state_with_both(60, [grew(year, "Quispe", 90)])
+      == :growing([:dwindling(Decline { since: year, from: 90, to: 60 })])
+    expect state_with_both(61, [grew(year, "Quispe", 90)]) == :growing([])
+  }
+
+  expect state_with_both(60, [grew(2018, "Quispe", 900)]) == :growing([])
+}
+
+test "a family's silence isn't a fall, but its running out is" {
+  earlier = [grew(2020, "Quispe", 60), grew(2020, "Huaman", 500)]
+  expect state_with_both(60, earlier) == :growing([])
+  expect state_with_both(60, earlier + [grew(2021, "Huaman", 0)])
+    == :growing([:dwindling(Decline { since: 2020, from: 560, to: 60 })])
+}
