@@ -27,13 +27,33 @@ pub data Harvest {
 // All that's recorded under one local name.
 pub data Records { harvests: List<Harvest> = [] }
 
+// Growers' word that two local names are the same potato.
+pub data Join { first: Text, second: Text, confirmed_by: List<Text> }
+
+pub fn Join.is_between(self, a: Str, b: Str) -> Bool {
+  (@first == a and @second == b) or (@first == b and @second == a)
+}
+
 pub type Book {
   pub readonly families: Map<Text, Home>,
   pub readonly names: Map<Text, Records> = Map(),
+  pub readonly joins: List<Join> = [],
 }
+  // Every join is between recorded names, and more than one family confirmed it.
+  claim every join in @joins {
+    @names.has(join.first)
+      and @names.has(join.second)
+      and join.confirmed_by.any(a => join.confirmed_by.any(b => a != b))
+  }
+
   // Every harvest is a member's.
   claim every _, records in @names {
     records.harvests.all(harvest => @families.has(harvest.family))
+  }
+
+  // Only `join` adds a join.
+  claim every method except [join] {
+    every join in @joins { (old @joins).has(join) }
   }
 
 pub Book is Json { is_saved = true }
@@ -54,6 +74,38 @@ pub fn Book.set_harvest(edit self, name: Str, take harvest: Harvest) {
   records.harvests.retain(each => each.year != harvest.year or each.family != harvest.family)
   records.harvests.push(harvest)
 }
+
+spec fn has_grown(book: Book, family: Text, name: Text) -> Bool {
+  book.names.has(name)
+    and any harvest in book.names[name].harvests { harvest.family == family and harvest.tubers > 0 }
+}
+
+// Returns false if the growers haven't confirmed the join.
+pub fn Book.join(edit self, join: Join) -> Bool {
+  // It takes a grower of the first name, and a different family that's a grower of the second.
+  claim result == any a in join.confirmed_by {
+    any b in join.confirmed_by {
+      a != b and has_grown(old self, a, join.first) and has_grown(old self, b, join.second)
+    }
+  }
+
+  claim if result { @joins.has(join) } else { @joins == old @joins }
+  claim every each in @joins { each == join or (old @joins).has(each) }
+
+  is_confirmed = join.confirmed_by.any(a => join.confirmed_by.any(b => {
+    a != b and @is_grower(a, join.first) and @is_grower(b, join.second)
+  }))
+
+  if is_confirmed { @joins.push_unique(join) }
+  is_confirmed
+}
+
+fn Book.is_grower(self, family: Str, name: Str) -> Bool {
+  records = @names.get(name) else return false
+  records.harvests.any(harvest => harvest.family == family and harvest.tubers > 0)
+}
+
+pub fn Book.split(edit self, a: Str, b: Str) { @joins.retain(join => not join.is_between(a, b)) }
 
 // The year of the latest harvest, which is the one that every report is about.
 pub fn Book.season(self) -> Year? {

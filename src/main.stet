@@ -3,6 +3,7 @@ import io
 import system
 import time
 import ./book { Book, Year }
+import ./naming
 import ./recording
 import ./refusal { Refusal, refusal }
 import ./status { status }
@@ -18,6 +19,12 @@ type Command =
   | families(sheet: cli.FileOrDash)  // add or update members, from a CSV sheet
   | harvest(year: Year, sheet: cli.FileOrDash, Recording)  // record a harvest, from a CSV sheet
   | status(Listing)  // list the varieties that are at risk, unknown or lost
+  | join(name: Text, other: Text, Confirmation)  // record that two names are the same potato
+  | split(name: Text, other: Text)  // undo a join
+
+data Confirmation {
+  growers: List<Text>,  // a family that confirms it (give this once for each)
+}
 
 data Listing {
   all: Bool,  // list the secure varieties too
@@ -28,6 +35,7 @@ data Recording {
 }
 
 Options is cli.Cli { book as "--book FILE", command as "COMMAND" }
+Confirmation is cli.Cli { growers as "--by FAMILY" }
 
 fn read_sheet(sheet: cli.FileOrDash) -> List<u8> { io.reader_or_stdin(sheet.path()).read_all() }
 
@@ -60,6 +68,10 @@ fn run(options: Options) -> Text {
       book = storage.load(path)
       status(book, season(book), listing.all)
     }
+    :join(name, other, confirmation) => {
+      storage.change(path, (edit book) => naming.join(edit book, name, other, confirmation.growers))
+    }
+    :split(name, other) => storage.change(path, (edit book) => naming.split(edit book, name, other))
   }
 }
 

@@ -143,6 +143,47 @@ test "status lists the varieties that need care, and who didn't report" with sce
   })
 }
 
+test "names are joined only when a grower of each confirms it" with scenarios {
+  with_families(() => {
+    harvest(2022, "Quispe,Puka,40,,,\nQuispe,Wila,5,,,\nHuaman,Puka,9,,,\nMamani,Wila,0,,,")
+    for growers in [
+      "",
+      "--by Quispe",
+      "--by Quispe --by quispe",
+      "--by Quispe --by Condori",
+      "--by Huaman --by Mamani",
+    ] {
+      expect refused("join Puka Wila {growers}")
+        == "it takes two families to confirm that: a grower of Puka, and one of Wila"
+    }
+
+    expect refused("join Puka Wila --by Quispe --by Apaza") == `no family is called "Apaza"`
+    expect refused("join Puka Puca --by Quispe --by Huaman") == `no variety is called "Puca"`
+    expect refused("join Puka puka --by Quispe --by Huaman") == "those are the same name"
+    expect papa("join puka wila --by quispe --by huaman") == "Now one variety: Puka = Wila"
+  })
+}
+
+test "joined names count as one variety until they're split" with scenarios {
+  with_families(() => {
+    harvest(2022, "Quispe,Puka,40,,,\nMamani,Wila,50,,,\nHuaman,Roja,60,,,")
+    apart = papa("status")
+    expect apart.contains("3 at risk")
+
+    _ = papa("join Puka Wila --by Quispe --by Mamani")
+    expect papa("join Roja Wila --by Mamani --by Huaman") == "Now one variety: Puka = Wila = Roja"
+    expect papa("status --all").contains("Puka = Wila = Roja     150         3        0        2")
+    expect refused("split Puka Roja") == "Puka and Roja weren't joined to each other"
+
+    _ = papa("join Puka Roja --by Quispe --by Huaman")
+    expect papa("split Roja Puka")
+      == "That join is undone, but others still make one variety: Puka = Wila = Roja"
+    expect papa("split Wila Puka") == "Wila and Puka are two varieties again."
+    _ = papa("split Roja Wila")
+    expect papa("status") == apart
+  })
+}
+
 test "a damaged book is never written over" with scenarios {
   with_families(() => {
     write_file("potatoes.json", each("", "\{}", `{"families":{"Quispe"`))

@@ -74,7 +74,11 @@ fn read_outcome(cell: Str) -> Outcome? {
   fail refusal("fared must be blank or one of {choices}, not \"{cell}\"")
 }
 
-fn member(families: Spellings, typed: Str) -> Text {
+pub fn known_name(book: Book, typed: Str) -> Text {
+  Spellings(book.names.keys()).find(typed) else fail refusal("no variety is called \"{typed}\"")
+}
+
+pub fn member(families: Spellings, typed: Str) -> Text {
   families.find(typed) else fail refusal("no family is called \"{typed}\"")
 }
 

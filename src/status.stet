@@ -2,13 +2,14 @@
 import unicode
 import ./book { Book, Year }
 import ./survey { Risk, State, Survey, survey }
+import ./variety { varieties }
 
 data Line { title: Text, survey: Survey }
 
 pub fn status(book: Book, season: Year, shows_all: Bool) -> Text {
-  var lines = book.names.map((name, records) => Line {
-    title: name,
-    survey: survey(records, book.families, season),
+  var lines = varieties(book).map(variety => Line {
+    title: variety.title(),
+    survey: survey(variety.records, book.families, season),
   })
 
   lines.sort_by(line => (Int(standing(line.survey.state)), line.survey.tubers(), line.title[..]))

@@ -1,0 +1,75 @@
+// A variety is a set of local names that growers have joined, with the records of them all.
+import ./book { Book, Join, Records }
+
+pub data Variety { names: List<Text>, records: Records }
+
+pub fn Variety.title(self) -> Text { @names.join(" = ") }
+
+// The names are the same, or a chain of these joins leads from one to the other.
+pub spec fn linked(joins: [Join], a: Text, b: Text) -> Bool {
+  join = joins.last() else return a == b
+  earlier = joins[..joins.size - 1]
+  linked(earlier, a, b)
+    or (linked(earlier, a, join.first) and linked(earlier, join.second, b))
+    or (linked(earlier, a, join.second) and linked(earlier, join.first, b))
+}
+
+pub fn varieties(book: Book) -> List<Variety> {
+  // Two names are in one variety just when confirmed joins link them.
+  claim every variety in result {
+    every name in variety.names {
+      every other, _ in book.names { variety.names.has(other) == linked(book.joins, name, other) }
+    }
+  }
+
+  // A variety has the records of all of its names, and no others.
+  claim every variety in result { holds_records(book, variety.names, variety.records) }
+
+  labels = label_names(book)
+  book.names.keys()
+    .group_by(name => labels[name])
+    .map((_, names) => Variety { names, records: gather(book, names) })
+}
+
+pub fn variety_named(book: Book, name: Str) -> Variety {
+  require book.names.has(name)
+
+  varieties(book).first_where(variety => variety.names.has(name))
+    else panic("every name is in a variety")
+}
+
+// Gives the same label to all the names of one variety.
+fn label_names(book: Book) -> Map<Text, Text> {
+  claim every name, _ in book.names { result.has(name) }
+  claim every a, _ in book.names {
+    every b, _ in book.names { (result[a] == result[b]) == linked(book.joins, a, b) }
+  }
+
+  var labels = Map.of(book.names.keys(), name => (name, name))
+  for at, join in book.joins {
+    invariant every name, _ in book.names { labels.has(name) }
+    invariant every a, _ in book.names {
+      every b, _ in book.names { (labels[a] == labels[b]) == linked(book.joins[..at], a, b) }
+    }
+
+    kept = labels[join.first]
+    dropped = labels[join.second]
+    for _, edit label in labels {
+      if label == dropped { label = kept }
+    }
+  }
+
+  labels
+}
+
+pub spec fn holds_records(book: Book, names: [Text], records: Records) -> Bool {
+  names.all(name => book.names.has(name))
+    and records.harvests == names.flat_map(name => book.names[name].harvests)
+}
+
+fn gather(book: Book, names: [Text]) -> Records {
+  require names.all(name => book.names.has(name))
+  claim holds_records(book, names, result)
+
+  Records { harvests: names.flat_map(name => book.names[name].harvests) }
+}
