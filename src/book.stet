@@ -24,8 +24,16 @@ pub data Harvest {
   tip: Text?,
 } where offered <= tubers
 
+// Seed from that year's harvest which changed hands before the next planting.
+pub data Gift { year: Year, giver: Text, receiver: Text, tubers: Tubers }
+  where giver != receiver, tubers > 0
+
+pub fn Gift.matches(self, year: Year, giver: Str, receiver: Str) -> Bool {
+  @year == year and @giver == giver and @receiver == receiver
+}
+
 // All that's recorded under one local name.
-pub data Records { harvests: List<Harvest> = [] }
+pub data Records { harvests: List<Harvest> = [], gifts: List<Gift> = [] }
 
 // Growers' word that two local names are the same potato.
 pub data Join { first: Text, second: Text, confirmed_by: List<Text> }
@@ -46,9 +54,10 @@ pub type Book {
       and join.confirmed_by.any(a => join.confirmed_by.any(b => a != b))
   }
 
-  // Every harvest is a member's.
+  // Harvests and gifts name only members.
   claim every _, records in @names {
     records.harvests.all(harvest => @families.has(harvest.family))
+      and records.gifts.all(gift => @families.has(gift.giver) and @families.has(gift.receiver))
   }
 
   // Only `join` adds a join.
@@ -73,6 +82,15 @@ pub fn Book.set_harvest(edit self, name: Str, take harvest: Harvest) {
   edit records = @names.get_or_insert(name, Records {})
   records.harvests.retain(each => each.year != harvest.year or each.family != harvest.family)
   records.harvests.push(harvest)
+}
+
+// Replaces what the giver gave the receiver under this name that year. 0 tubers is no gift.
+pub fn Book.set_gift(edit self, name: Str, year: Year, giver: Str, receiver: Str, tubers: Tubers) {
+  require @names.has(name), @families.has(giver), @families.has(receiver), giver != receiver
+
+  edit gifts = @names[name].gifts
+  gifts.retain(gift => not gift.matches(year, giver, receiver))
+  if tubers > 0 { gifts.push(Gift { year, giver, receiver, tubers }) }
 }
 
 spec fn has_grown(book: Book, family: Text, name: Text) -> Bool {

@@ -18,6 +18,7 @@ data Options {
 type Command =
   | families(sheet: cli.FileOrDash)  // add or update members, from a CSV sheet
   | harvest(year: Year, sheet: cli.FileOrDash, Recording)  // record a harvest, from a CSV sheet
+  | gifts(year: Year, sheet: cli.FileOrDash, Recording)  // record gifts from that harvest
   | status(Listing)  // list the varieties that are at risk, unknown or lost
   | join(name: Text, other: Text, Confirmation)  // record that two names are the same potato
   | split(name: Text, other: Text)  // undo a join
@@ -62,6 +63,13 @@ fn run(options: Options) -> Text {
       storage.change(
         path,
         (edit book) => recording.record_harvest(edit book, year, file, how.correct),
+      )
+    }
+    :gifts(year, sheet, how) => {
+      file = read_sheet(sheet)
+      storage.change(
+        path,
+        (edit book) => recording.record_gifts(edit book, year, file, how.correct),
       )
     }
     :status(listing) => {

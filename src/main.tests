@@ -33,6 +33,8 @@ fn refused(arguments: Str, input: [u8] = []) -> Text {
 
 fn harvest(year: Int, rows: Str) { _ = papa("harvest {year} -", "{harvest_columns}\n{rows}") }
 
+fn gifts(year: Int, rows: Str) { _ = papa("gifts {year} -", "from,to,variety,tubers\n{rows}") }
+
 // Runs a test's commands on a machine whose book has the five families.
 fn with_families(scene: fn()) {
   scenarios.run(main, autostart: false, () => {
@@ -181,6 +183,38 @@ test "joined names count as one variety until they're split" with scenarios {
     expect papa("split Wila Puka") == "Wila and Puka are two varieties again."
     _ = papa("split Roja Wila")
     expect papa("status") == apart
+  })
+}
+
+test "a gift counts once, and a correction can take it back" with scenarios {
+  with_families(() => {
+    harvest(2022, "Quispe,Puka,40,10,,")
+    gifts(2022, "Quispe,Mamani,puka,10\nQuispe,Yupanqui,Puka,0")
+    gifts(2022, "Quispe,Mamani,Puka,10")
+    expect papa("status --all").contains("Puka         40         2        0        2  secure")
+
+    sheet = "from,to,variety,tubers\nQuispe,Mamani,Puka,0"
+    expect refused("gifts 2022 -", sheet)
+      == "row 2: Quispe's gift of Puka to Mamani is already recorded as 10. To change it, add --correct"
+    expect papa("gifts 2022 - --correct", sheet) == "Recorded 0 gifts from the 2022 harvest."
+    expect papa("status").contains("known only in Lares")
+  })
+}
+
+test "a sheet of gifts with a mistake is refused whole" with scenarios {
+  with_families(() => {
+    harvest(2021, "Quispe,Puka,40,10,,")
+    start = "from,to,variety,tubers\nQuispe,Mamani,Puka,5\n"
+    expect refused("gifts 2021 -", "{start}Quispe,Apaza,Puka,5")
+      == `row 3: no family is called "Apaza"`
+    expect refused("gifts 2021 -", "{start}Quispe,Huaman,Puca,5")
+      == `row 3: no variety is called "Puca"`
+    expect refused("gifts 2021 -", "{start}Quispe,quispe,Puka,5")
+      == "row 3: Quispe can't give to itself"
+    expect refused("gifts 2021 -", "{start}Quispe,Mamani,Puka,2")
+      == "row 3: Quispe's gift of Puka to Mamani is listed twice"
+    expect refused("gifts 2022 -", start)
+      == "no 2022 harvest is recorded. Give the year that the tubers were harvested"
   })
 }
 

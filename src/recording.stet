@@ -74,8 +74,39 @@ fn read_outcome(cell: Str) -> Outcome? {
   fail refusal("fared must be blank or one of {choices}, not \"{cell}\"")
 }
 
-pub fn known_name(book: Book, typed: Str) -> Text {
-  Spellings(book.names.keys()).find(typed) else fail refusal("no variety is called \"{typed}\"")
+// The gifts are facts, so one may be more than was offered. A row of 0 says that it didn't happen.
+pub fn record_gifts(edit book: Book, year: Year, file: [u8], is_correction: Bool) -> Text {
+  if year > (book.season() else 0) {
+    fail refusal("no {year} harvest is recorded. Give the year that the tubers were harvested")
+  }
+
+  families = Spellings(book.families.keys())
+  names = Spellings(book.names.keys())
+  var seen = Set<(Text, Text, Text)>(), recorded = 0
+  sheet.each_row(file, ["from", "to", "variety", "tubers"], [], row => {
+    giver = member(families, row.name("from"))
+    receiver = member(families, row.name("to"))
+    name = find_name(names, row.name("variety"))
+    tubers = row.number("tubers", max_tubers)
+    if giver == receiver { fail refusal("{giver} can't give to itself") }
+    gift = "{giver}'s gift of {name} to {receiver}"
+    if not seen.add((giver, receiver, name)) { fail refusal("{gift} is listed twice") }
+    was = book.names[name].gifts.first_where(each => each.matches(year, giver, receiver))?.tubers
+    if not is_correction and was is some(before) and before != tubers {
+      fail refusal("{gift} is already recorded as {before}. To change it, add --correct")
+    }
+
+    book.set_gift(name, year, giver, receiver, tubers)
+    if tubers > 0 { recorded += 1 }
+  })
+
+  "Recorded {recorded.with_noun("gift", "gifts")} from the {year} harvest."
+}
+
+pub fn known_name(book: Book, typed: Str) -> Text { find_name(Spellings(book.names.keys()), typed) }
+
+fn find_name(names: Spellings, typed: Str) -> Text {
+  names.find(typed) else fail refusal("no variety is called \"{typed}\"")
 }
 
 pub fn member(families: Spellings, typed: Str) -> Text {

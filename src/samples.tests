@@ -1,5 +1,5 @@
 // Builds records for the tests.
-import ./book { Harvest, Home, Tubers, Year }
+import ./book { Gift, Harvest, Home, Tubers, Year }
 
 pub fn homes() -> Map<Text, Home> {
   Map.of_pairs([
@@ -14,4 +14,8 @@ pub fn homes() -> Map<Text, Home> {
 pub fn grew(year: Year, family: Str, tubers: Tubers, offered: Tubers = 0) -> Harvest {
   altitude = homes()[family].altitude
   Harvest { year, family, tubers, offered, altitude, fared: none, tip: none }
+}
+
+pub fn gave(year: Year, giver: Str, receiver: Str, tubers: Tubers) -> Gift {
+  Gift { year, giver, receiver, tubers }
 }

@@ -27,13 +27,17 @@ spec fn reported_none_after(harvests: [Harvest], family: Text, year: Int) -> Boo
   }
 }
 
-// The family had seed once, and hasn't said since that it has none.
+// The family once counted, gave or received seed, and hasn't said since that it has none.
 spec fn may_have(records: Records, family: Text) -> Bool {
-  any harvest in records.harvests {
+  records.harvests.any(harvest => {
     harvest.family == family
       and harvest.tubers > 0
       and not reported_none_after(records.harvests, family, harvest.year)
-  }
+  })
+    or records.gifts.any(gift => {
+      (gift.giver == family or gift.receiver == family)
+        and not reported_none_after(records.harvests, family, gift.year)
+    })
 }
 
 pub fn survey(records: Records, homes: Map<Text, Home>, season: Year) -> Survey {
@@ -53,7 +57,7 @@ pub fn survey(records: Records, homes: Map<Text, Home>, season: Year) -> Survey 
     keepers.has(harvest.family) == may_have(records, harvest.family)
   }
 
-  stock = count(records, season).filter((_, tubers) => tubers > 0)
+  stock = find_stock(records, season)
   valleys = Set.of(stock.map((family, _) => homes[family].valley))
   state: State = if keepers.is_empty() {
     :lost
@@ -77,28 +81,34 @@ fn find_keepers(records: Records) -> Set<Text> {
   ran_out = last_empty_years(records)
   var keepers = Set<Text>()
   for harvest in records.harvests {
-    if harvest.tubers > 0 and (ran_out.get(harvest.family) else 0) <= harvest.year {
+    if harvest.tubers > 0 and not is_after(ran_out.get(harvest.family), harvest.year) {
       keepers.add(harvest.family)
     }
+  }
+
+  for gift in records.gifts {
+    if not is_after(ran_out.get(gift.giver), gift.year) { keepers.add(gift.giver) }
+    if not is_after(ran_out.get(gift.receiver), gift.year) { keepers.add(gift.receiver) }
   }
 
   keepers
 }
 
+fn is_after(year: Int?, other: Int) -> Bool { year is some(known) and known > other }
+
 // Returns the last year in which each family reported no tubers.
 fn last_empty_years(records: Records) -> Map<Text, Int> {
   claim every family: Text, year: Year {
-    ((result.get(family) else 0) > year) == reported_none_after(records.harvests, family, year)
+    is_after(result.get(family), year) == reported_none_after(records.harvests, family, year)
   }
 
   var years = Map<Text, Int>()
   for at, harvest in records.harvests {
     invariant every family: Text, year: Year {
-      ((years.get(family) else 0) > year)
-        == reported_none_after(records.harvests[..at], family, year)
+      is_after(years.get(family), year) == reported_none_after(records.harvests[..at], family, year)
     }
 
-    if harvest.tubers == 0 and harvest.year > (years.get(harvest.family) else 0) {
+    if harvest.tubers == 0 and not is_after(years.get(harvest.family), harvest.year) {
       years[harvest.family] = harvest.year
     }
   }
@@ -114,6 +124,18 @@ fn count(records: Records, year: Int) -> Map<Text, Int> {
   }
 
   tubers
+}
+
+// Returns what families counted this season, after the gifts that they've made and received.
+fn find_stock(records: Records, season: Year) -> Map<Text, Int> {
+  var stock = count(records, season)
+  for gift in records.gifts {
+    if gift.year < season { continue }
+    stock.get_or_insert(gift.giver, 0) -= gift.tubers
+    stock.get_or_insert(gift.receiver, 0) += gift.tubers
+  }
+
+  stock.filter((_, tubers) => tubers > 0)
 }
 
 fn find_risks(stock: Map<Text, Int>, valleys: Set<Text>, decline: Decline?) -> List<Risk> {

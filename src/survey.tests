@@ -1,6 +1,9 @@
-import ./samples { grew, homes }
+import ./book { Gift }
+import ./samples { gave, grew, homes }
 
-fn state(harvests: [Harvest]) -> State { survey(Records { harvests }, homes(), 2022).state }
+fn state(harvests: [Harvest], gifts: [Gift] = []) -> State {
+  survey(Records { harvests, gifts }, homes(), 2022).state
+}
 
 // Quispe and Mamani live in different valleys, and each has this many in 2022.
 fn state_with_both(tubers: Int, earlier: [Harvest]) -> State {
@@ -42,4 +45,18 @@ test "a family's silence isn't a fall, but its running out is" {
   expect state_with_both(60, earlier) == :growing([])
   expect state_with_both(60, earlier + [grew(2021, "Huaman", 0)])
     == :growing([:dwindling(Decline { since: 2020, from: 560, to: 60 })])
+}
+
+test "a family that was given seed is unknown until it reports a later harvest" {
+  harvests = [grew(2021, "Quispe", 50), grew(2021, "Mamani", 0), grew(2022, "Quispe", 0)]
+  gifts = [gave(2021, "Quispe", "Mamani", 10)]
+  expect state(harvests, gifts) == :unknown
+  expect state(harvests + [grew(2022, "Mamani", 0)], gifts) == :lost
+}
+
+test "this season's gifts move tubers between valleys" {
+  harvests = [grew(2022, "Quispe", 50)]
+  expect state(harvests, [gave(2022, "Quispe", "Mamani", 10)]) == :growing([])
+  expect state(harvests, [gave(2022, "Quispe", "Mamani", 50)]) == :growing([:one_valley("Pisac")])
+  expect state(harvests, [gave(2021, "Quispe", "Mamani", 10)]) == :growing([:one_valley("Lares")])
 }

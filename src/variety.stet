@@ -65,11 +65,15 @@ fn label_names(book: Book) -> Map<Text, Text> {
 pub spec fn holds_records(book: Book, names: [Text], records: Records) -> Bool {
   names.all(name => book.names.has(name))
     and records.harvests == names.flat_map(name => book.names[name].harvests)
+    and records.gifts == names.flat_map(name => book.names[name].gifts)
 }
 
 fn gather(book: Book, names: [Text]) -> Records {
   require names.all(name => book.names.has(name))
   claim holds_records(book, names, result)
 
-  Records { harvests: names.flat_map(name => book.names[name].harvests) }
+  Records {
+    harvests: names.flat_map(name => book.names[name].harvests),
+    gifts: names.flat_map(name => book.names[name].gifts),
+  }
 }
