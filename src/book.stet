@@ -33,7 +33,11 @@ pub fn Gift.matches(self, year: Year, giver: Str, receiver: Str) -> Bool {
 }
 
 // All that's recorded under one local name.
-pub data Records { harvests: List<Harvest> = [], gifts: List<Gift> = [] }
+pub data Records {
+  harvests: List<Harvest> = [],
+  gifts: List<Gift> = [],
+  private_to: List<Text> = [],  // The families that keep it private. That lasts from year to year.
+}
 
 // Growers' word that two local names are the same potato.
 pub data Join { first: Text, second: Text, confirmed_by: List<Text> }
@@ -91,6 +95,14 @@ pub fn Book.set_gift(edit self, name: Str, year: Year, giver: Str, receiver: Str
   edit gifts = @names[name].gifts
   gifts.retain(gift => not gift.matches(year, giver, receiver))
   if tubers > 0 { gifts.push(Gift { year, giver, receiver, tubers }) }
+}
+
+pub fn Book.set_private(edit self, name: Str, family: Str, is_private: Bool) {
+  require @names.has(name)
+  claim @names[name].private_to.has(family) == is_private
+
+  edit families = @names[name].private_to
+  if is_private { families.push_unique(family) } else { families.retain(each => each != family) }
 }
 
 spec fn has_grown(book: Book, family: Text, name: Text) -> Bool {

@@ -4,6 +4,7 @@ import system
 import time
 import ./book { Book, Year }
 import ./naming
+import ./privacy
 import ./recording
 import ./refusal { Refusal, refusal }
 import ./status { status }
@@ -22,6 +23,8 @@ type Command =
   | status(Listing)  // list the varieties that are at risk, unknown or lost
   | join(name: Text, other: Text, Confirmation)  // record that two names are the same potato
   | split(name: Text, other: Text)  // undo a join
+  | private(family: Text, variety: Text)  // never ask this family for this variety
+  | share(family: Text, variety: Text)  // undo `private`
 
 data Confirmation {
   growers: List<Text>,  // a family that confirms it (give this once for each)
@@ -80,6 +83,12 @@ fn run(options: Options) -> Text {
       storage.change(path, (edit book) => naming.join(edit book, name, other, confirmation.growers))
     }
     :split(name, other) => storage.change(path, (edit book) => naming.split(edit book, name, other))
+    :private(family, name) => {
+      storage.change(path, (edit book) => privacy.set_private(edit book, family, name, true))
+    }
+    :share(family, name) => {
+      storage.change(path, (edit book) => privacy.set_private(edit book, family, name, false))
+    }
   }
 }
 

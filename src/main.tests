@@ -218,6 +218,24 @@ test "a sheet of gifts with a mistake is refused whole" with scenarios {
   })
 }
 
+test "a variety stays private, under all its names, until the family shares it" with scenarios {
+  with_families(() => {
+    harvest(2021, "Quispe,Puka,40,Private,,\nMamani,Wila,50,,,")
+    _ = papa("join Puka Wila --by Quispe --by Mamani")
+    sheet = "{harvest_columns}\nQuispe,Wila,40,10,,"
+    recorded = "Recorded 1 row for 2022."
+    waiting = "{recorded}\nQuispe keeps Puka = Wila private, so its offer waits for `papa share`."
+    expect papa("harvest 2022 -", sheet) == waiting
+
+    expect papa("share quispe wila") == "Quispe doesn't keep Puka = Wila private."
+    expect papa("harvest 2022 -", sheet) == recorded
+
+    expect papa("private Quispe Puka") == "Quispe keeps Puka = Wila private."
+    _ = papa("split Puka Wila")
+    expect papa("harvest 2022 -", sheet) == waiting.replace("Puka = ", "")
+  })
+}
+
 test "a damaged book is never written over" with scenarios {
   with_families(() => {
     write_file("potatoes.json", each("", "\{}", `{"families":{"Quispe"`))

@@ -4,6 +4,7 @@ import ./book { Book, Harvest, Home, Outcome, Year, max_altitude, max_tubers }
 import ./refusal { refusal }
 import ./sheet { Row }
 import ./spelling { Spellings }
+import ./variety { varieties }
 
 pub fn record_families(edit book: Book, file: [u8]) -> Text {
   var families = Spellings(book.families.keys())
@@ -44,14 +45,18 @@ pub fn record_harvest(edit book: Book, year: Year, file: [u8], is_correction: Bo
     }
 
     book.set_harvest(name, harvest)
+    if says_private(row) { book.set_private(name, family, true) }
   })
 
-  "Recorded {seen.size.with_noun("row", "rows")} for {year}.{new_names_note(book, known_names)}"
+  summary: List<Text> = ["Recorded {seen.size.with_noun("row", "rows")} for {year}."]
+  (summary + new_name_notes(book, known_names) + private_offer_notes(book, year)).join("\n")
 }
+
+fn says_private(row: Row) -> Bool { row.text("offered").equals_no_case_ascii("private") }
 
 fn read_harvest(row: Row, year: Year, family: Str, home: Home) -> Harvest {
   tubers = row.number("tubers", max_tubers)
-  offered = row.optional_number("offered", max_tubers) else 0
+  offered = if says_private(row) { 0 } else { row.optional_number("offered", max_tubers) else 0 }
   if offered > tubers {
     fail refusal("{family} offers {offered} tubers, but has only {tubers}")
   }
@@ -114,8 +119,22 @@ pub fn member(families: Spellings, typed: Str) -> Text {
 }
 
 // A misspelled name would count as a variety of its own, so the secretary gets to look them over.
-fn new_names_note(book: Book, known_names: [Text]) -> Text {
+fn new_name_notes(book: Book, known_names: [Text]) -> List<Text> {
   known = Set.of(known_names)
   added = book.names.keys().filter(name => not known.has(name))
-  if added.is_empty() { "" } else { "\nNew names (check the spelling): {added.join(", ")}" }
+  if added.is_empty() { [] } else { ["New names (check the spelling): {added.join(", ")}"] }
+}
+
+// An offer doesn't end privacy, since it may be a slip, or be made under another of the names.
+fn private_offer_notes(book: Book, year: Year) -> List<Text> {
+  varieties(book).flat_map(variety => {
+    records = variety.records
+    records.harvests
+      .filter(
+        each => each.year == year and each.offered > 0 and records.private_to.has(each.family)
+      )
+      .map(
+        each => "{each.family} keeps {variety.title()} private, so its offer waits for `papa share`."
+      )
+  })
 }

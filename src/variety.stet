@@ -66,6 +66,7 @@ pub spec fn holds_records(book: Book, names: [Text], records: Records) -> Bool {
   names.all(name => book.names.has(name))
     and records.harvests == names.flat_map(name => book.names[name].harvests)
     and records.gifts == names.flat_map(name => book.names[name].gifts)
+    and records.private_to == names.flat_map(name => book.names[name].private_to)
 }
 
 fn gather(book: Book, names: [Text]) -> Records {
@@ -75,5 +76,6 @@ fn gather(book: Book, names: [Text]) -> Records {
   Records {
     harvests: names.flat_map(name => book.names[name].harvests),
     gifts: names.flat_map(name => book.names[name].gifts),
+    private_to: names.flat_map(name => book.names[name].private_to),
   }
 }
