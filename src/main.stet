@@ -3,12 +3,14 @@ import io
 import system
 import time
 import ./book { Book, Year }
+import ./history { history }
 import ./naming
 import ./privacy
 import ./recording
 import ./refusal { Refusal, refusal }
 import ./status { status }
 import ./storage
+import ./variety { variety_named }
 
 // Follows native potato varieties from season to season, and suggests gifts of seed.
 data Options {
@@ -21,6 +23,7 @@ type Command =
   | harvest(year: Year, sheet: cli.FileOrDash, Recording)  // record a harvest, from a CSV sheet
   | gifts(year: Year, sheet: cli.FileOrDash, Recording)  // record gifts from that harvest
   | status(Listing)  // list the varieties that are at risk, unknown or lost
+  | variety(name: Text)  // show the history of one variety
   | join(name: Text, other: Text, Confirmation)  // record that two names are the same potato
   | split(name: Text, other: Text)  // undo a join
   | private(family: Text, variety: Text)  // never ask this family for this variety
@@ -78,6 +81,10 @@ fn run(options: Options) -> Text {
     :status(listing) => {
       book = storage.load(path)
       status(book, season(book), listing.all)
+    }
+    :variety(name) => {
+      book = storage.load(path)
+      history(book, variety_named(book, recording.known_name(book, name)), season(book))
     }
     :join(name, other, confirmation) => {
       storage.change(path, (edit book) => naming.join(edit book, name, other, confirmation.growers))

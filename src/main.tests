@@ -236,6 +236,60 @@ test "a variety stays private, under all its names, until the family shares it" 
   })
 }
 
+test "a variety's history has its harvests, results by altitude, gifts and tips" with scenarios {
+  with_families(() => {
+    harvest(2021, """
+      Quispe,Puka,40,10,good,"Plant early, after the first rain."
+      Huaman,Puka,30,private,frost,
+      Condori,Wila,9,,pests,Store it with muña.
+      """)
+    gifts(2021, "Quispe,Mamani,Puka,10")
+    _ = papa(
+      "harvest 2022 -",
+      """
+        family,variety,tubers,offered,fared,altitude,tip
+        Quispe,Puka,45,,good,4000,"Plant early, after the first rain."
+        Huaman,Puka,25,,good,,
+        Condori,Wila,0,,,,
+        """,
+    )
+    _ = papa("join Puka Wila --by Quispe --by Condori")
+    expect papa("variety wila") == """
+      Puka = Wila: known only in Lares
+
+      Names
+        Puka = Wila, confirmed by Quispe, Condori
+
+      Families after the 2022 harvest
+        Huaman  Lares       25  private
+        Quispe  Lares       45
+        Mamani  Pisac  unknown
+
+      Harvests
+        Year  Family   Name  Tubers  Offered  Altitude  Fared
+        2021  Condori  Wila       9        0    3300 m  pests
+        2021  Huaman   Puka      30        0    3800 m  frost
+        2021  Quispe   Puka      40       10    3900 m  good
+        2022  Condori  Wila       0        0    3300 m
+        2022  Huaman   Puka      25        0    3800 m  good
+        2022  Quispe   Puka      45        0    4000 m  good
+
+      Results by altitude
+        3200-3399 m: 1 pests
+        3800-3999 m: 2 good, 1 frost
+        4000-4199 m: 1 good
+
+      Gifts
+        2021: Quispe gave Mamani 10 tubers
+
+      Tips
+        Quispe (4000 m, 2022): Plant early, after the first rain.
+        Condori (3300 m, 2021): Store it with muña.
+      """
+    expect refused("variety Yana") == `no variety is called "Yana"`
+  })
+}
+
 test "a damaged book is never written over" with scenarios {
   with_families(() => {
     write_file("potatoes.json", each("", "\{}", `{"families":{"Quispe"`))
