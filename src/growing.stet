@@ -21,6 +21,16 @@ pub fn outcomes_by_band(harvests: [Harvest]) -> Map<Band, List<Outcome>> {
   outcomes
 }
 
+// From the most promising to the least.
+pub type Prospect = did_well | unclear | did_badly
+
+pub fn prospect(outcomes: Map<Band, List<Outcome>>, band: Band) -> Prospect {
+  results = outcomes.get(band) else return :unclear
+  well = results.count(outcome => outcome is :good | :fair)
+  badly = results.size - well
+  if well > badly { :did_well } else if well < badly { :did_badly } else { :unclear }
+}
+
 // Returns a text such as "3 good, 1 frost".
 pub fn tally(outcomes: [Outcome]) -> Text {
   Outcome.all

@@ -1,0 +1,67 @@
+import ./book { Gift }
+import ./samples { gave, grew, homes }
+import ./survey { survey }
+
+fn new_fair() -> Fair {
+  Fair { season: 2022, homes: homes(), reporters: Set.of(homes().keys()) }
+}
+
+fn plan_at(edit fair: Fair, records: Records) -> Text {
+  suggest(records, survey(records, homes(), 2022), edit fair)
+    .map(gift => "{gift.giver} to {gift.receiver} {gift.tubers}")
+    .join(", ")
+}
+
+fn plan(harvests: [Harvest], gifts: [Gift] = [], private_to: [Text] = []) -> Text {
+  var fair = new_fair()
+  plan_at(edit fair, Records { harvests, gifts, private_to })
+}
+
+test "two handfuls go to two new valleys, near the giver's altitude" {
+  expect plan([grew(2022, "Quispe", 100, 50)]) == "Quispe to Mamani 10, Quispe to Yupanqui 10"
+}
+
+test "a family gives no more than it offered this season, and keeps half" {
+  expect plan([grew(2022, "Quispe", 100, 13)]) == "Quispe to Mamani 10, Quispe to Yupanqui 3"
+  expect plan([grew(2022, "Quispe", 7, 7)]) == "Quispe to Mamani 3"
+  expect plan([grew(2022, "Quispe", 1, 1)]) == ""
+  expect plan([grew(2021, "Quispe", 100, 50), grew(2022, "Quispe", 100, 0)]) == ""
+}
+
+test "the family with the most to spare gives" {
+  expect plan([grew(2022, "Quispe", 100, 12), grew(2022, "Huaman", 100, 8)])
+    == "Quispe to Mamani 10, Huaman to Yupanqui 8"
+}
+
+test "gifts already made count against the offer, and aren't suggested again" {
+  harvests = [grew(2022, "Quispe", 100, 14)]
+  expect plan(harvests, [gave(2022, "Quispe", "Mamani", 10)]) == "Quispe to Yupanqui 4"
+  expect plan(harvests, [gave(2022, "Quispe", "Mamani", 20)]) == ""
+  expect plan(harvests, [gave(2022, "Quispe", "Mamani", 1), gave(2022, "Quispe", "Huaman", 1)])
+    == ""
+}
+
+test "a private variety is neither asked for nor given" {
+  harvests = [grew(2022, "Quispe", 100, 50), grew(2022, "Huaman", 100, 5)]
+  expect plan(harvests, private_to: ["Quispe", "Mamani"]) == "Huaman to Yupanqui 5"
+}
+
+test "past results at an altitude steer the gift" {
+  offer = grew(2022, "Quispe", 100, 10)
+  expect plan([Harvest { ..offer, fared: :frost }]) == "Quispe to Yupanqui 10"
+  low_down = [Harvest { ..grew(2010, "Condori", 5), fared: :good }, grew(2011, "Condori", 0)]
+  expect plan(low_down + [offer]) == "Quispe to Condori 10"
+}
+
+test "a family that didn't report, or may still have the variety, is passed over" {
+  var fair = Fair { ..new_fair(), reporters: Set.of(["Quispe", "Mamani", "Condori"]) }
+  harvests = [grew(2022, "Quispe", 100, 10), grew(2021, "Mamani", 5)]
+  expect plan_at(edit fair, Records { harvests }) == "Quispe to Condori 10"
+}
+
+test "gifts are spread among equally good families" {
+  var fair = new_fair()
+  records = Records { harvests: [grew(2022, "Mamani", 100, 10)] }
+  expect plan_at(edit fair, records) == "Mamani to Huaman 10"
+  expect plan_at(edit fair, records) == "Mamani to Quispe 10"
+}
