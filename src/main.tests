@@ -135,7 +135,7 @@ test "status lists the varieties that need care, and who didn't report" with sce
 
       Variety  Tubers  Families  Unknown  Valleys  State
       Yana         12         1        1        1  known only in Lares, few tubers
-      Puka         60         2        0        2  dwindling (100 to 40 since 2021)
+      Puka         60         2        0        2  dwindling (60 fewer than in 2021)
       Suytu         ?         0        1        0  unknown
       Ruki          0         0        0        0  lost
 

@@ -77,7 +77,7 @@ pub fn describe(state: State) -> Text {
 fn describe_risk(risk: Risk) -> Text {
   match risk {
     :one_valley(valley) => "known only in {valley}"
-    :dwindling(fall) => "dwindling ({fall.from} to {fall.to} since {fall.since})"
+    :dwindling(fall) => "dwindling ({fall.fewer} fewer than in {fall.since})"
     :scarce => "few tubers"
   }
 }

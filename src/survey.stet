@@ -4,8 +4,7 @@ import ./book { Harvest, Home, Records, Year }
 const few_tubers = 30
 const years_compared = 3
 
-// Both totals are for the same families.
-pub data Decline { since: Int, from: Int, to: Int }
+pub data Decline { since: Int, fewer: Int }
 
 pub type Risk = one_valley(Text) | dwindling(Decline) | scarce
 
@@ -146,19 +145,19 @@ fn find_risks(stock: Map<Text, Int>, valleys: Set<Text>, decline: Decline?) -> L
   risks
 }
 
-// Finds the latest of the last few years since which the tubers have fallen by a third or more.
-// A family that may have seed but didn't count it is left out, so silence never looks like a fall.
+// Finds the latest of the last few years since which a third or more of the tubers have gone. Only
+// a family whose tubers are known for both years adds to the fall, so silence never looks like one.
 fn find_decline(records: Records, keepers: Set<Text>, season: Year) -> Decline? {
   now = count(records, season)
+  left = now.values().sum()
   for since in reverse season - years_compared..season {
-    var from = 0, to = 0
+    var fewer = 0
     for family, tubers in count(records, since) {
       if keepers.has(family) and not now.has(family) { continue }
-      from += tubers
-      to += now.get(family) else 0
+      fewer += tubers - (now.get(family) else 0)
     }
 
-    if from > 0 and to * 3 <= from * 2 { return Decline { since, from, to } }
+    if fewer > 0 and fewer * 3 >= left + fewer { return Decline { since, fewer } }
   }
 
   none

@@ -32,19 +32,23 @@ test "under 30 tubers are few" {
 
 test "a fall of a third within three years is dwindling" {
   for year in 2019..=2021 {
-    expect state_with_both(60, [grew(year, "Quispe", 90)])
-      == :growing([:dwindling(Decline { since: year, from: 90, to: 60 })])
-    expect state_with_both(61, [grew(year, "Quispe", 90)]) == :growing([])
+    expect state_with_both(60, [grew(year, "Quispe", 90), grew(year, "Mamani", 90)])
+      == :growing([:dwindling(Decline { since: year, fewer: 60 })])
+    expect state_with_both(60, [grew(year, "Quispe", 90), grew(year, "Mamani", 89)]) == :growing([])
   }
 
   expect state_with_both(60, [grew(2018, "Quispe", 900)]) == :growing([])
+}
+
+test "one family's small loss doesn't make a plentiful variety dwindle" {
+  expect state_with_both(45, [grew(2020, "Condori", 9), grew(2021, "Condori", 0)]) == :growing([])
 }
 
 test "a family's silence isn't a fall, but its running out is" {
   earlier = [grew(2020, "Quispe", 60), grew(2020, "Huaman", 500)]
   expect state_with_both(60, earlier) == :growing([])
   expect state_with_both(60, earlier + [grew(2021, "Huaman", 0)])
-    == :growing([:dwindling(Decline { since: 2020, from: 560, to: 60 })])
+    == :growing([:dwindling(Decline { since: 2020, fewer: 500 })])
 }
 
 test "a family that was given seed is unknown until it reports a later harvest" {
