@@ -3,6 +3,7 @@ import io
 import system
 import time
 import ./book { Book, Year }
+import ./fair
 import ./history { history }
 import ./naming
 import ./privacy
@@ -24,6 +25,7 @@ type Command =
   | gifts(year: Year, sheet: cli.FileOrDash, Recording)  // record gifts from that harvest
   | status(Listing)  // list the varieties that are at risk, unknown or lost
   | variety(name: Text)  // show the history of one variety
+  | fair(Printing)  // suggest gifts for the next seed fair
   | join(name: Text, other: Text, Confirmation)  // record that two names are the same potato
   | split(name: Text, other: Text)  // undo a join
   | private(family: Text, variety: Text)  // never ask this family for this variety
@@ -31,6 +33,10 @@ type Command =
 
 data Confirmation {
   growers: List<Text>,  // a family that confirms it (give this once for each)
+}
+
+data Printing {
+  csv: Bool,  // print a sheet that `gifts` can read
 }
 
 data Listing {
@@ -85,6 +91,14 @@ fn run(options: Options) -> Text {
     :variety(name) => {
       book = storage.load(path)
       history(book, variety_named(book, recording.known_name(book, name)), season(book))
+    }
+    :fair(printing) => {
+      book = storage.load(path)
+      if printing.csv {
+        fair.fair_sheet(book, season(book))
+      } else {
+        fair.fair_list(book, season(book))
+      }
     }
     :join(name, other, confirmation) => {
       storage.change(path, (edit book) => naming.join(edit book, name, other, confirmation.growers))

@@ -290,6 +290,60 @@ test "a variety's history has its harvests, results by altitude, gifts and tips"
   })
 }
 
+test "the fair's list has gifts, results and tips, and nothing that's private" with scenarios {
+  with_families(() => {
+    harvest(2022, """
+      Quispe,Puka,60,14,good,Plant early.
+      Huaman,Sunqu,30,private,frost,Our secret.
+      Mamani,Ruki,12,,,
+      Condori,Yana,5,private,,
+      Yupanqui,Imilla,80,20,,
+      Mamani,Imilla,90,20,,
+      """)
+    harvest(2020, "Condori,Wila,9,,pests,Store it with muña.")
+    harvest(2021, "Condori,Wila,0,,,")
+    _ = papa("join Puka Sunqu --by Quispe --by Huaman")
+    _ = papa("join Puka Wila --by Quispe --by Condori")
+    expect papa("fair") == """
+      Seed fair after the 2022 harvest: 2 gifts suggested.
+
+      Puka = Wila (known in only one valley)
+        Quispe (Lares) gives 10 Puka to Mamani (Pisac, 3850 m)
+          Results at 3800-3999 m: 1 good
+        Quispe (Lares) gives 4 Puka to Yupanqui (Ocongate, 4100 m)
+          Results at 4000-4199 m: none yet
+        Tip from Quispe (3900 m, 2022): Plant early.
+        Tip from Condori (3300 m, 2020): Store it with muña.
+
+      At risk, with no gift to suggest: Ruki
+      """
+  })
+}
+
+test "an offer under one name isn't used if the other is private" with scenarios {
+  with_families(() => {
+    harvest(2021, "Quispe,Puka,60,private,,")
+    harvest(2022, "Quispe,Wila,60,20,,\nHuaman,Wila,40,,,\nMamani,Ruki,0,,,")
+    expect papa("fair").contains("Quispe (Lares) gives 10 Wila")
+    _ = papa("join Puka Wila --by Quispe --by Huaman")
+    expect papa("fair") == """
+      Seed fair after the 2022 harvest: 0 gifts suggested.
+
+      At risk, with no gift to suggest: Wila
+      """
+  })
+}
+
+test "the fair's sheet can be recorded as it is" with scenarios {
+  with_families(() => {
+    harvest(2022, "Quispe,\"=Ñawi, puka\",60,10,,\nMamani,Ruki,0,,,")
+    sheet = papa("fair --csv")
+    expect sheet == "\u{feff}from,to,variety,tubers\n" + `"Quispe","Mamani","'=Ñawi, puka","10"`
+    expect papa("gifts 2022 -", sheet) == "Recorded 1 gift from the 2022 harvest."
+    expect papa("fair") == "Seed fair after the 2022 harvest: 0 gifts suggested."
+  })
+}
+
 test "a damaged book is never written over" with scenarios {
   with_families(() => {
     write_file("potatoes.json", each("", "\{}", `{"families":{"Quispe"`))

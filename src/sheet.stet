@@ -65,7 +65,7 @@ fn check_columns(columns: [Text], required: [Str], optional: [Str]) {
 fn read_row(columns: [Text], cells: [Text]) -> Row {
   var row = Row { cells: Map() }
   for at, cell in cells {
-    text = spelling.tidy(cell)
+    text = spelling.tidy(csv.unescape_formula(cell))
     if text.is_empty() { continue }
     if columns[at].is_empty() { fail refusal("\"{text}\" is in a column with no heading") }
     row.cells[columns[at]] = text

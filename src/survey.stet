@@ -11,6 +11,10 @@ pub type Risk = one_valley(Text) | dwindling(Decline) | scarce
 // `unknown` means that nobody has counted any this season, but somebody may still have it.
 pub type State = lost | unknown | growing(risks: List<Risk>)
 
+pub fn State.risks(self) -> [Risk] {
+  if self is :growing(risks) { risks } else { [] }
+}
+
 pub data Survey {
   stock: Map<Text, Int>,  // The tubers of each family that's known to have some.
   unknown: List<Text>,    // The other families that may have some.
