@@ -39,6 +39,15 @@ pub data Records {
   private_to: List<Text> = [],  // The families that keep it private. That lasts from year to year.
 }
 
+// A name can be left like this by a row that was forgotten. It's no variety, and so isn't lost.
+pub fn Records.is_blank(self) -> Bool { @harvests.is_empty() and @gifts.is_empty() }
+
+fn Records.mentions(self, family: Str) -> Bool {
+  @harvests.any(harvest => harvest.family == family)
+    or @gifts.any(gift => gift.giver == family or gift.receiver == family)
+    or @private_to.has(family)
+}
+
 // Growers' word that two local names are the same potato.
 pub data Join { first: Text, second: Text, confirmed_by: List<Text> }
 
@@ -75,6 +84,14 @@ pub fn Book.new() -> Book { Book { families: Map() } }
 
 pub fn Book.set_home(edit self, family: Str, take home: Home) { @families[family] = home }
 
+// Returns false, and keeps the family, if any record mentions it.
+pub fn Book.remove_family(edit self, family: Str) -> Bool {
+  if @names.any((_, records) => records.mentions(family)) { return false }
+  if @joins.any(join => join.confirmed_by.has(family)) { return false }
+  @families.retain((each, _) => each != family)
+  true
+}
+
 pub fn Book.harvest(self, name: Str, year: Year, family: Str) -> read Harvest? {
   (try @names.get(name)).harvests.first_where(each => each.year == year and each.family == family)
 }
@@ -86,6 +103,19 @@ pub fn Book.set_harvest(edit self, name: Str, take harvest: Harvest) {
   edit records = @names.get_or_insert(name, Records {})
   records.harvests.retain(each => each.year != harvest.year or each.family != harvest.family)
   records.harvests.push(harvest)
+}
+
+// Removes the name too, unless something else is recorded about it.
+pub fn Book.remove_harvest(edit self, name: Str, year: Year, family: Str) {
+  require @names.has(name)
+
+  edit records = @names[name]
+  records.harvests.retain(each => each.year != year or each.family != family)
+  if records.is_blank()
+      and records.private_to.is_empty()
+      and not @joins.any(join => join.first == name or join.second == name) {
+    @names.retain((each, _) => each != name)
+  }
 }
 
 // Replaces what the giver gave the receiver under this name that year. 0 tubers is no gift.

@@ -2,12 +2,14 @@
 import unicode
 import ./book { Book, Gift, Harvest, Join, Records, Year }
 import ./growing { outcomes_by_band, tally, tips }
+import ./refusal { refusal }
 import ./status { describe }
 import ./survey { Survey, survey }
 import ./variety { Variety }
 
 pub fn history(book: Book, variety: Variety, season: Year) -> Text {
   records = variety.records
+  if records.is_blank() { fail refusal("nothing is recorded about {variety.title()}") }
   found = survey(records, book.families, season)
   joins = book.joins.filter(join => variety.names.has(join.first))
   gifts = records.gifts.sorted_by(gift => gift.year)

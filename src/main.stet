@@ -4,6 +4,7 @@ import system
 import time
 import ./book { Book, Year }
 import ./fair
+import ./forgetting
 import ./history { history }
 import ./naming
 import ./privacy
@@ -30,6 +31,11 @@ type Command =
   | split(name: Text, other: Text)  // undo a join
   | private(family: Text, variety: Text)  // never ask this family for this variety
   | share(family: Text, variety: Text)  // undo `private`
+  | forget(Mistake)  // take back a mistake
+
+type Mistake =
+  | harvest(year: Year, family: Text, variety: Text)  // remove one row of a harvest
+  | family(name: Text)                                // remove a family that has no records
 
 data Confirmation {
   growers: List<Text>,  // a family that confirms it (give this once for each)
@@ -109,6 +115,12 @@ fn run(options: Options) -> Text {
     }
     :share(family, name) => {
       storage.change(path, (edit book) => privacy.set_private(edit book, family, name, false))
+    }
+    :forget(:harvest(year, family, name)) => {
+      storage.change(path, (edit book) => forgetting.forget_harvest(edit book, year, family, name))
+    }
+    :forget(:family(name)) => {
+      storage.change(path, (edit book) => forgetting.forget_family(edit book, name))
     }
   }
 }
