@@ -401,15 +401,31 @@ test "a reader that goes away ends the tool with 141" with scenarios {
 }
 
 // One use of each command that writes.
-table Change | arguments: Str   | input: Str {
-  new_family | "families -"     | "family,valley,altitude\nCcori,Lares,3600"
-  moved      | "families -"     | "family,valley,altitude\nQuispe,Pisac,3600"
-  harvest    | "harvest 2022 -" | "family,variety,tubers,offered,fared\nQuispe,Puka,40,10,good"
+table Change     | arguments: Str                           | input: Str {
+  new_family     | "families -"                             | "family,valley,altitude\nCcori,Lares,3600"
+  moved          | "families -"                             | "family,valley,altitude\nQuispe,Pisac,3600"
+  harvest        | "harvest 2022 -"                         | "family,variety,tubers,offered,fared\nQuispe,Puka,40,10,good"
+  gifts          | "gifts 2021 -"                           | "from,to,variety,tubers\nQuispe,Mamani,Puka,5"
+  join           | "join Puka Yana --by Quispe --by Huaman" | ""
+  split          | "split Puka Wila"                        | ""
+  private        | "private Quispe Puka"                    | ""
+  share          | "share Huaman Yana"                      | ""
+  forget_harvest | "forget harvest 2021 Huaman Yana"        | ""
+  forget_family  | "forget family Condori"                  | ""
+}
+
+// Runs a test's commands on a book in which each of those changes can be made.
+fn with_records(scene: fn()) {
+  with_families(() => {
+    harvest(2021, "Quispe,Puka,40,10,,\nMamani,Wila,9,,,\nHuaman,Yana,9,private,,")
+    _ = papa("join Puka Wila --by Quispe --by Mamani")
+    scene()
+  })
 }
 
 test "two commands at once act as if one ran after the other" (first: Change, second: Change)
     with scenarios {
-  with_families(
+  with_records(
     () => check_concurrent(
       first.arguments,
       second.arguments,
@@ -421,5 +437,5 @@ test "two commands at once act as if one ran after the other" (first: Change, se
 
 test "whatever fails, the book is the old one or the new one" with scenarios {
   change = each(Change.all)
-  with_families(() => check_all_or_nothing(change.arguments, input: change.input))
+  with_records(() => check_all_or_nothing(change.arguments, input: change.input))
 }
