@@ -1,9 +1,29 @@
 #!/bin/sh
-# Tries the built program, $PROGRAM, on real files. It runs in an empty folder.
+# Runs the README's example with the built program, $PROGRAM. It runs in an empty folder.
 set -eu
+cp -R "$(dirname "$0")/../example" .
 
-printf 'family,valley,altitude\nQuispe,Lares,3900\n' > families.csv
-"$PROGRAM" families families.csv | grep -qF 'Lares: 1 family'
-grep -qF Quispe potatoes.json
-"$PROGRAM" --book other.json families - < families.csv > /dev/null
-cmp potatoes.json other.json
+# Runs the program, and checks that its output has a line with the text that's given first.
+expect() {
+  text=$1
+  shift
+  "$PROGRAM" "$@" > out
+  grep -qF -- "$text" out || { echo "$*: expected '$text', but got: $(cat out)"; exit 1; }
+}
+
+expect 'Lares: 2 families' families example/families.csv
+expect 'Recorded 7 rows' harvest 2025 example/harvest-2025.csv
+expect 'Puma Maki' harvest 2026 example/harvest-2026.csv
+expect 'Now one variety' join 'Yana Imilla' "Ch'iyar Imilla" --by Huamán --by Mamani
+expect '3 at risk, 1 unknown, 1 lost, 1 secure' status
+expect 'Quispe (Lares) gives 4 Puka Mama to Ccori' fair
+if grep -F 'Puma Maki' out; then exit 1; fi
+
+"$PROGRAM" fair --csv > gifts.csv
+expect 'Recorded 3 gifts' gifts 2026 gifts.csv
+expect '0 gifts suggested' fair
+expect '2026: Quispe gave Mamani 10 tubers' variety 'Puka Mama'
+
+mkdir elsewhere
+expect 'Recorded 6 families' --book elsewhere/book.json families - < example/families.csv
+grep -qF Huamán elsewhere/book.json

@@ -1,0 +1,43 @@
+#!/bin/sh
+# Runs every command on a very large association: 400 families, each with 60 of 3,000 names, for
+# YEARS harvests. It runs in an empty folder.
+set -eu
+years=${YEARS:-10}
+
+awk 'BEGIN {
+  print "family,valley,altitude"
+  for (f = 0; f < 400; f++) print "Family " f ",Valley " f % 12 "," 3200 + f * 37 % 1200
+}' | "$PROGRAM" families - > /dev/null
+
+# Everyone grows the first 20 names. Each of the others is grown in just one valley.
+for year in $(seq $((2025 - years)) 2024); do
+  awk -v year="$year" 'BEGIN {
+    split("good fair poor frost", fared)
+    print "family,variety,tubers,offered,fared,tip"
+    for (f = 0; f < 400; f++) for (i = 0; i < 60; i++) {
+      name = i < 20 ? i : 20 + f % 12 * 248 + (int(f / 12) * 40 + i) % 248
+      tubers = 20 + (2024 - year) * 15 + (f + i) % 9
+      print "Family " f ",Papa " name "," tubers ",8," fared[1 + (f + i + year) % 4] ",Tip " f % 7
+    }
+  }' | "$PROGRAM" harvest "$year" - > /dev/null
+done
+
+"$PROGRAM" join 'Papa 0' 'Papa 1' --by 'Family 0' --by 'Family 1' > /dev/null
+"$PROGRAM" private 'Family 0' 'Papa 40' > /dev/null
+"$PROGRAM" status > status.txt
+grep -qF '2995 at risk, 0 unknown, 0 lost, 0 secure' status.txt
+"$PROGRAM" variety 'Papa 0' > /dev/null
+"$PROGRAM" fair > list.txt
+grep -qF '5,952 gifts suggested' list.txt
+
+# Once those gifts are made, no variety is left in one valley, and nobody is asked again.
+"$PROGRAM" fair --csv > gifts.csv
+"$PROGRAM" gifts 2024 gifts.csv | grep -qF 'Recorded 5,952 gifts'
+"$PROGRAM" status > status.txt
+if grep -F 'known only in' status.txt; then exit 1; fi
+"$PROGRAM" fair > list.txt
+grep -qF ': 0 gifts suggested' list.txt
+
+"$PROGRAM" split 'Papa 0' 'Papa 1' > /dev/null
+"$PROGRAM" share 'Family 0' 'Papa 40' > /dev/null
+"$PROGRAM" forget harvest 2024 'Family 0' 'Papa 0' > /dev/null
