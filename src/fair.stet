@@ -5,7 +5,7 @@ import ./book { Book, Year }
 import ./growing { Band, outcomes_by_band, tally, tips }
 import ./planning { Fair, Suggestion, open_harvests, respects_givers, suggest }
 import ./survey { Risk, Survey, survey }
-import ./variety { Variety, holds_records, varieties }
+import ./variety { Variety, is_whole, varieties }
 
 const tips_shown = 3
 
@@ -15,8 +15,14 @@ data Plan { variety: Variety, survey: Survey, gifts: List<Suggestion> }
 // the families.
 fn plan_fair(book: Book, season: Year) -> List<Plan> {
   claim every plan in result {
-    holds_records(book, plan.variety.names, plan.variety.records)
-      and respects_givers(plan.gifts, plan.variety.records, season)
+    is_whole(book, plan.variety) and respects_givers(plan.gifts, plan.variety.records, season)
+  }
+
+  // Whichever of the names a family keeps private, it isn't asked under another.
+  claim every plan in result {
+    every name in plan.variety.names {
+      every gift in plan.gifts { not book.names[name].private_to.has(gift.giver) }
+    }
   }
 
   var plans = varieties(book).map(variety => Plan {

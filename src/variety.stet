@@ -14,16 +14,15 @@ pub spec fn linked(joins: [Join], a: Text, b: Text) -> Bool {
     or (linked(earlier, a, join.second) and linked(earlier, join.first, b))
 }
 
-pub fn varieties(book: Book) -> List<Variety> {
-  // Two names are in one variety just when confirmed joins link them.
-  claim every variety in result {
-    every name in variety.names {
-      every other, _ in book.names { variety.names.has(other) == linked(book.joins, name, other) }
-    }
+// The variety has just the names that confirmed joins link, and just their records.
+pub spec fn is_whole(book: Book, variety: Variety) -> Bool {
+  holds_records(book, variety.names, variety.records) and every name in variety.names {
+    every other, _ in book.names { variety.names.has(other) == linked(book.joins, name, other) }
   }
+}
 
-  // A variety has the records of all of its names, and no others.
-  claim every variety in result { holds_records(book, variety.names, variety.records) }
+pub fn varieties(book: Book) -> List<Variety> {
+  claim every variety in result { is_whole(book, variety) }
 
   labels = label_names(book)
   book.names.keys()
@@ -62,11 +61,14 @@ fn label_names(book: Book) -> Map<Text, Text> {
   labels
 }
 
-pub spec fn holds_records(book: Book, names: [Text], records: Records) -> Bool {
+spec fn holds_records(book: Book, names: [Text], records: Records) -> Bool {
   names.all(name => book.names.has(name))
     and records.harvests == names.flat_map(name => book.names[name].harvests)
     and records.gifts == names.flat_map(name => book.names[name].gifts)
     and records.private_to == names.flat_map(name => book.names[name].private_to)
+    and every name in names {
+      every family in book.names[name].private_to { records.private_to.has(family) }
+    }
 }
 
 fn gather(book: Book, names: [Text]) -> Records {
