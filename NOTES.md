@@ -17,3 +17,23 @@
 5. No family is asked to give away the seed it needs to keep a variety going.
 6. What the secretary has recorded isn't lost or half saved, whether by a bad sheet, a second run or
    a power cut.
+
+## Other rules
+- Case, spacing and the kind of apostrophe don't tell two names apart. Accents and a missing
+  apostrophe do. The first spelling that was recorded is the one that's shown.
+- A family's last word stands. One that reported 0 tubers no longer has that variety, even if it's
+  silent later. One that had some and never reports again stays unknown for good.
+- Once names are joined, a family's report under one of them is its report on the whole variety.
+- Both families in a gift may have the variety until they report a later harvest. Until the next
+  harvest is recorded, the gift also counts toward the receiver's tubers and valley.
+- A family whose tubers aren't known for both years adds nothing to a variety's fall.
+- Offers last one season. An offer doesn't end privacy, and `harvest` says when one is being ignored.
+- Private tubers count toward a variety's safety.
+- A variety that's still in one valley after its two gifts is suggested for one more.
+- The fair's list has at most three tips for a variety, the givers' first, and then the newest.
+- A recorded gift may be larger than the offer, or of a private variety, since it's what happened. Its
+  variety has to be in the book. A gift of 0 tubers didn't happen.
+- A harvest can't be recorded for a year that hasn't begun, nor gifts for a year after the latest
+  harvest.
+- A harvest keeps the altitude that it was recorded with, even if the family moves.
+- A sheet with an unknown column is refused. A count is at most a billion, and an altitude 7,000 m.
