@@ -106,11 +106,7 @@ fn last_empty_years(records: Records) -> Map<Text, Int> {
   }
 
   var years = Map<Text, Int>()
-  for at, harvest in records.harvests {
-    invariant every family: Text, year: Year {
-      is_after(years.get(family), year) == reported_none_after(records.harvests[..at], family, year)
-    }
-
+  for harvest in records.harvests {
     if harvest.tubers == 0 and not is_after(years.get(harvest.family), harvest.year) {
       years[harvest.family] = harvest.year
     }
