@@ -79,8 +79,8 @@ Proved, for any records:
   in a later year. So a family's silence never makes it lost.
 
 Only tested:
-- Reading the sheets, matching spellings, choosing the latest season, and printing the results,
-  including leaving private tips and results off the fair's list.
+- Reading the sheets into the book, matching spellings, choosing the latest season, and putting the
+  reports together, including leaving private tips and results off the fair's list.
 - That each variety is listed and planned just once, which risks it has, and that a gift is suggested
   when one is possible and goes to a suitable family.
 - That two runs at once, a kill, a power cut or a failing disk leave the old records or the new ones.

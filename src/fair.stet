@@ -18,10 +18,13 @@ fn plan_fair(book: Book, season: Year) -> List<Plan> {
     is_whole(book, plan.variety) and respects_givers(plan.gifts, plan.variety.records, season)
   }
 
-  // Whichever of the names a family keeps private, it isn't asked under another.
+  // Whichever of the names a family keeps private, it isn't down for a gift under another.
   claim every plan in result {
     every name in plan.variety.names {
-      every gift in plan.gifts { not book.names[name].private_to.has(gift.giver) }
+      private_to = book.names[name].private_to
+      every gift in plan.gifts {
+        not private_to.has(gift.giver) and not private_to.has(gift.receiver)
+      }
     }
   }
 
