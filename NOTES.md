@@ -28,6 +28,8 @@
   harvest is recorded, the gift also counts toward the receiver's tubers and valley.
 - A family whose tubers aren't known for both years adds nothing to a variety's fall.
 - Offers last one season. An offer doesn't end privacy, and `harvest` says when one is being ignored.
+- `papa private`, and `private` in a sheet, cover all the names that the variety has then, even after
+  a split. A name that's joined to it later is private for as long as it's joined.
 - Private tubers count toward a variety's safety.
 - A variety that's still in one valley after its two gifts is suggested for one more.
 - The fair's list has at most three tips for a variety, the givers' first, and then the newest.

@@ -236,6 +236,20 @@ test "a variety stays private, under all its names, until the family shares it" 
   })
 }
 
+test "`private` in a sheet covers all of a variety's names, even after a split" with scenarios {
+  with_families(() => {
+    harvest(2022, "Quispe,Wila,40,10,,\nHuaman,Puka,40,,,\nMamani,Ruki,0,,,")
+    _ = papa("join Puka Wila --by Quispe --by Huaman")
+    harvest(2022, "Quispe,Puka,5,private,,")
+    _ = papa("split Puka Wila")
+    expect papa("fair") == """
+      Seed fair after the 2022 harvest: 0 gifts suggested.
+
+      At risk, with no gift to suggest: Puka
+      """
+  })
+}
+
 test "a variety's history has its harvests, results by altitude, gifts and tips" with scenarios {
   with_families(() => {
     harvest(2021, """

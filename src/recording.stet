@@ -4,7 +4,7 @@ import ./book { Book, Harvest, Home, Outcome, Year, max_altitude, max_tubers }
 import ./refusal { refusal }
 import ./sheet { Row }
 import ./spelling { Spellings }
-import ./variety { varieties }
+import ./variety { name_groups, varieties }
 
 pub fn record_families(edit book: Book, file: [u8]) -> Text {
   var families = Spellings(book.families.keys())
@@ -34,6 +34,7 @@ pub fn record_harvest(edit book: Book, year: Year, file: [u8], is_correction: Bo
   families = Spellings(book.families.keys())
   known_names = book.names.keys()
   var names = Spellings(known_names), seen = Set<(Text, Text)>()
+  var private_to = Map<Text, List<Text>>()
   required = ["family", "variety", "tubers", "offered", "fared"]
   sheet.each_row(file, required, ["altitude", "tip"], row => {
     family = member(families, row.name("family"))
@@ -45,14 +46,25 @@ pub fn record_harvest(edit book: Book, year: Year, file: [u8], is_correction: Bo
     }
 
     book.set_harvest(name, harvest)
-    if says_private(row) { book.set_private(name, family, true) }
+    if says_private(row) { private_to.get_or_insert(name, []).push(family) }
   })
 
+  keep_private(edit book, private_to)
   summary: List<Text> = ["Recorded {seen.size.with_noun("row", "rows")} for {year}."]
   (summary + new_name_notes(book, known_names) + private_offer_notes(book, year)).join("\n")
 }
 
 fn says_private(row: Row) -> Bool { row.text("offered").equals_no_case_ascii("private") }
+
+// Takes the families that wrote `private` beside each name. As with `papa private`, that covers all
+// of the variety's names, so that a later split doesn't free an offer under another of them.
+fn keep_private(edit book: Book, private_to: Map<Text, List<Text>>) {
+  for names in name_groups(book) {
+    for family in names.flat_map(name => copy private_to.get(name) else []) {
+      for name in names { book.set_private(name, family, true) }
+    }
+  }
+}
 
 fn read_harvest(row: Row, year: Year, family: Str, home: Home) -> Harvest {
   tubers = row.number("tubers", max_tubers)

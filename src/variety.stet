@@ -24,10 +24,13 @@ pub spec fn is_whole(book: Book, variety: Variety) -> Bool {
 pub fn varieties(book: Book) -> List<Variety> {
   claim every variety in result { is_whole(book, variety) }
 
+  name_groups(book).map(names => Variety { names, records: gather(book, names) })
+}
+
+// Returns the names of each variety.
+pub fn name_groups(book: Book) -> List<List<Text>> {
   labels = label_names(book)
-  book.names.keys()
-    .group_by(name => labels[name])
-    .map((_, names) => Variety { names, records: gather(book, names) })
+  book.names.keys().group_by(name => labels[name]).values()
 }
 
 pub fn variety_named(book: Book, name: Str) -> Variety {
