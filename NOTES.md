@@ -37,5 +37,6 @@
   variety has to be in the book. A gift of 0 tubers didn't happen.
 - A harvest can't be recorded for a year that hasn't begun, nor gifts for a year after the latest
   harvest.
-- A harvest keeps the altitude that it was recorded with, even if the family moves.
+- A harvest keeps the altitude that it was recorded with, even if the family moves or the row is
+  corrected. Only a figure in the sheet's `altitude` column changes it.
 - A sheet with an unknown column is refused. A count is at most a billion, and an altitude 7,000 m.

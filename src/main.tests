@@ -97,6 +97,20 @@ test "a recorded harvest changes only with --correct" with scenarios {
   })
 }
 
+test "a harvest keeps its altitude when the family moves" with scenarios {
+  with_families(() => {
+    harvest(2021, "Quispe,Puka,40,,good,")
+    _ = papa("families -", "family,valley,altitude\nQuispe,Pisac,3000")
+    harvest(2021, "Quispe,Puka,40,,good,\nHuaman,Puka,9,,,")
+    _ = papa("harvest 2021 - --correct", "{harvest_columns}\nQuispe,Puka,45,,good,")
+    harvest(2022, "Quispe,Puka,50,,pests,")
+    expect papa("variety Puka").ends_with("3000-3199 m: 1 pests\n  3800-3999 m: 1 good")
+
+    _ = papa("harvest 2021 - --correct", "{harvest_columns},altitude\nQuispe,Puka,45,,good,,4000")
+    expect papa("variety Puka").ends_with("3000-3199 m: 1 pests\n  4000-4199 m: 1 good")
+  })
+}
+
 table BadHarvest | row: Str             | reason: Str {
   stranger       | "Apaza,Puka,5,,,"    | `no family is called "Apaza"`
   twice          | "Quispe,puka,5,,,"   | "Quispe's Puka is listed twice"

@@ -1,6 +1,6 @@
 // Copies the secretary's sheets into the book. Each function returns what to tell the secretary.
 // One that fails may have changed the book in part, so that book mustn't be saved.
-import ./book { Book, Harvest, Home, Outcome, Year, max_altitude, max_tubers }
+import ./book { Altitude, Book, Harvest, Home, Outcome, Year, max_altitude, max_tubers }
 import ./refusal { refusal }
 import ./sheet { Row }
 import ./spelling { Spellings }
@@ -40,7 +40,10 @@ pub fn record_harvest(edit book: Book, year: Year, file: [u8], is_correction: Bo
     family = member(families, row.name("family"))
     name = names.adopt(row.name("variety"))
     if not seen.add((family, name)) { fail refusal("{family}'s {name} is listed twice") }
-    harvest = read_harvest(row, year, family, book.families[family])
+
+    // The family may have moved since this row was first recorded.
+    altitude = book.harvest(name, year, family)?.altitude else book.families[family].altitude
+    harvest = read_harvest(row, year, family, altitude)
     if not is_correction and book.harvest(name, year, family) is some(was) and was != harvest {
       fail refusal("{family}'s {name} is already recorded for {year}. To change it, add --correct")
     }
@@ -66,7 +69,7 @@ fn keep_private(edit book: Book, private_to: Map<Text, List<Text>>) {
   }
 }
 
-fn read_harvest(row: Row, year: Year, family: Str, home: Home) -> Harvest {
+fn read_harvest(row: Row, year: Year, family: Str, default_altitude: Altitude) -> Harvest {
   tubers = row.number("tubers", max_tubers)
   offered = if says_private(row) { 0 } else { row.optional_number("offered", max_tubers) else 0 }
   if offered > tubers {
@@ -78,7 +81,7 @@ fn read_harvest(row: Row, year: Year, family: Str, home: Home) -> Harvest {
     family,
     tubers,
     offered,
-    altitude: row.optional_number("altitude", max_altitude) else home.altitude,
+    altitude: row.optional_number("altitude", max_altitude) else default_altitude,
     fared: read_outcome(row.text("fared")),
     tip: if row.text("tip").is_empty() { none } else { row.text("tip") },
   }
