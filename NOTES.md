@@ -32,6 +32,8 @@
   a split. A name that's joined to it later is private for as long as it's joined.
 - Private tubers count toward a variety's safety.
 - A variety that's still in one valley after its two gifts is suggested for one more.
+- The fair's list starts with the variety that has the fewest tubers, and a tie goes by the names
+  that are shown.
 - The fair's list has at most three tips for a variety, the givers' first, and then the newest.
 - A recorded gift may be larger than the offer, or of a private variety, since it's what happened. Its
   variety has to be in the book. A gift of 0 tubers didn't happen.

@@ -35,7 +35,7 @@ fn plan_fair(book: Book, season: Year) -> List<Plan> {
   })
 
   plans.retain(plan => not plan.survey.state.risks().is_empty())
-  plans.sort_by(plan => (plan.survey.tubers(), plan.variety.title()))
+  plans.sort_by(plan => (plan.survey.tubers(), open_title(book, plan.variety)))
 
   var fair = Fair { season, homes: book.families, reporters: book.reporters(season) }
   for edit plan in plans {

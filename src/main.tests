@@ -348,6 +348,16 @@ test "the fair's list has gifts, results and tips, and nothing that's private" w
   })
 }
 
+test "a private name doesn't decide a variety's place in the fair's list" with scenarios {
+  secret = each("Allqa", "Yuraq")
+  with_families(() => {
+    harvest(2021, "Huaman,{secret},9,private,,")
+    harvest(2022, "Quispe,Wila,12,,,\nQuispe,Puka,12,,,")
+    _ = papa("join {secret} Wila --by Quispe --by Huaman")
+    expect papa("fair").ends_with("no gift to suggest: Puka, Wila")
+  })
+}
+
 test "an offer under one name isn't used if the other is private" with scenarios {
   with_families(() => {
     harvest(2021, "Quispe,Puka,60,private,,")
