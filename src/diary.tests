@@ -1,10 +1,6 @@
-// Feeds generated sheets and commands to the program, and keeps a plain diary of the same events,
-// which tests compare with what the program prints.
-import ./book { Book }
-import ./naming
-import ./privacy
-import ./recording
-import ./samples { homes }
+// A plain diary of what the secretary does, to compare the program with. It's written from NOTES.md
+// and README.md, and calls none of the program's code.
+import ./book { Outcome }
 
 pub table Family | text: Str {
   quispe         | "Quispe"
@@ -13,32 +9,172 @@ pub table Family | text: Str {
   yupanqui       | "Yupanqui"
 }
 
+pub table Place | valley: Str | altitude: Int {
+  lares_high    | "Lares"     | 3900
+  lares_low     | "Lares"     | 3800
+  pisac_high    | "Pisac"     | 3850
+  pisac_low     | "Pisac"     | 3300
+  ocongate      | "Ocongate"  | 4100
+}
+
 pub type Name = puka | wila | yana
+pub type Advice = sow_early | hill_twice
 pub type Season = Int where 2020 <= it <= 2022
 pub type Count = Int where 0 <= it <= 40
 
-pub data Report { year: Season, family: Family, name: Name, kept: Count, offered: Count }
+// One row of a harvest sheet.
+pub data Report {
+  year: Season,
+  family: Family,
+  name: Name,
+  kept: Count = 0,
+  offered: Count = 0,
+  fared: Outcome? = none,
+  tip: Advice? = none,
+  plot: Place? = none,  // A report that's in the diary always has one.
+}
+
+pub fn Report.tubers(self) -> Int { @kept + @offered }
+
+pub fn Report.altitude(self) -> Int { @plot?.altitude else panic("it isn't in the diary") }
+
+fn Report.is_about(self, year: Season, family: Family, name: Name) -> Bool {
+  (@year, @family, @name) == (year, family, name)
+}
+
 pub data Handover { year: Season, giver: Family, receiver: Family, name: Name, tubers: Count }
 
+pub data Joining { first: Name, second: Name, by: List<Family> }
+
+fn Joining.is_between(self, a: Name, b: Name) -> Bool {
+  (@first, @second) == (a, b) or (@first, @second) == (b, a)
+}
+
 pub type Step =
-  | report(Report)
+  | report(Report, is_correction: Bool)
+  | report_private(Report)  // The word `private` stands in place of the offer.
   | run_out(year: Season, family: Family, name: Name)
-  | give(Handover)
-  | join(Name, Name)
+  | give(Handover, is_correction: Bool)
+  | join(Name, Name)  // Every member confirms it.
   | split(Name, Name)
   | set_private(Family, Name, Bool)
+  | move(Family, Place)  // This also brings back a family that was forgotten.
+  | forget_row(year: Season, family: Family, name: Name)
+  | forget_family(Family)
 
 pub data Diary {
+  homes: Map<Family, Place> = Map(),
+  names: List<Name> = [],  // In the order in which they were first recorded.
   reports: List<Report> = [],
   gifts: List<Handover> = [],
-  joins: Set<(Name, Name)> = Set(),
+  joins: List<Joining> = [],
   secrets: Set<(Family, Name)> = Set(),
 }
 
+// Writes down a step. Returns false, and writes nothing, if the program has to refuse it.
+pub fn Diary.note(edit self, step: Step) -> Bool {
+  match step {
+    :report(row, is_correction) => return @note_report(row, is_correction)
+    :report_private(row) => {
+      if not @note_report(Report { ..row, offered: 0 }, true) { return false }
+      @note_private(row.family, row.name, true)
+    }
+    :run_out(year, family, name) => return @note_report(Report { year, family, name }, true)
+    :give(gift, is_correction) => return @note_gift(gift, is_correction)
+    :join(first, second) => {
+      growers = @reports.filter(each => each.tubers() > 0)
+      is_confirmed = growers.any(a => growers.any(b => {
+        a.name == first and b.name == second and a.family != b.family
+      }))
+
+      if first == second or not is_confirmed { return false }
+      @joins.push_unique(Joining { first, second, by: @members() })
+    }
+    :split(a, b) => {
+      if not @is_joined(a, b) { return false }
+      @joins.retain(join => not join.is_between(a, b))
+    }
+    :set_private(family, name, is_private) => {
+      if not (@homes.has(family) and @names.has(name)) { return false }
+      @note_private(family, name, is_private)
+    }
+    :move(family, place) => @homes[family] = place
+    :forget_row(year, family, name) => {
+      if not @reports.any(each => each.is_about(year, family, name)) { return false }
+      @reports.retain(each => not each.is_about(year, family, name))
+      if not @mentions_name(name) { @names.retain(each => each != name) }
+    }
+    :forget_family(family) => {
+      if not @homes.has(family) or @mentions_family(family) { return false }
+      @homes.retain((each, _) => each != family)
+    }
+  }
+
+  true
+}
+
+fn Diary.note_report(edit self, row: Report, is_correction: Bool) -> Bool {
+  home = @homes.get(row.family) else return false
+  was = @reports.first_where(each => each.is_about(row.year, row.family, row.name))
+  report = Report { ..row, plot: row.plot else was?.plot else home }
+  if not is_correction and was is some(before) and before != report { return false }
+
+  @reports.retain(each => not each.is_about(row.year, row.family, row.name))
+  @reports.push(report)
+  @names.push_unique(row.name)
+  true
+}
+
+fn Diary.note_gift(edit self, gift: Handover, is_correction: Bool) -> Bool {
+  is_possible = @reports.any(each => each.year >= gift.year)
+    and @names.has(gift.name)
+    and @homes.has(gift.giver)
+    and @homes.has(gift.receiver)
+    and gift.giver != gift.receiver
+  others = @gifts.filter(each => Handover { ..each, tubers: gift.tubers } != gift)
+  is_change = others.size < @gifts.size and not @gifts.has(gift)
+  if not is_possible or (is_change and not is_correction) { return false }
+
+  @gifts = others
+  if gift.tubers > 0 { @gifts.push(gift) }
+  true
+}
+
+fn Diary.note_private(edit self, family: Family, name: Name, is_private: Bool) {
+  for other in @names_of(name) {
+    @secrets.retain(secret => secret != (family, other))
+    if is_private { @secrets.add((family, other)) }
+  }
+}
+
+fn Diary.mentions_name(self, name: Name) -> Bool {
+  @reports.any(each => each.name == name)
+    or @gifts.any(gift => gift.name == name)
+    or @joins.any(join => join.first == name or join.second == name)
+    or @secrets.any(secret => secret.1 == name)
+}
+
+fn Diary.mentions_family(self, family: Family) -> Bool {
+  @reports.any(each => each.family == family)
+    or @gifts.any(gift => gift.giver == family or gift.receiver == family)
+    or @joins.any(join => join.by.has(family))
+    or @secrets.any(secret => secret.0 == family)
+}
+
+pub fn Diary.members(self) -> List<Family> { Family.all.filter(family => @homes.has(family)) }
+
+pub fn Diary.season(self) -> Season? { @reports.map(each => each.year).max() }
+
+pub fn Diary.valley(self, family: Family) -> Str { @homes[family].valley }
+
+fn Diary.is_joined(self, a: Name, b: Name) -> Bool { @joins.any(join => join.is_between(a, b)) }
+
 // With three names, no chain is longer than two joins.
 pub fn Diary.same(self, a: Name, b: Name) -> Bool {
-  a == b or @joins.has((a, b)) or Name.all.any(c => @joins.has((a, c)) and @joins.has((c, b)))
+  a == b or @is_joined(a, b) or Name.all.any(c => @is_joined(a, c) and @is_joined(c, b))
 }
+
+pub fn Diary.names_of(self, name: Name) -> List<Name> { @names.filter(other => @same(name, other)) }
 
 fn Diary.reports_of(self, family: Family, name: Name) -> List<Report> {
   @reports.filter(each => each.family == family and @same(each.name, name))
@@ -53,7 +189,7 @@ pub fn Diary.may_have(self, family: Family, name: Name) -> Bool {
   var has = false
   for year in 2020..=2022 {
     reports = @reports_of(family, name).filter(each => each.year == year)
-    if not reports.is_empty() { has = reports.any(each => each.kept + each.offered > 0) }
+    if not reports.is_empty() { has = reports.any(each => each.tubers() > 0) }
     for gift in @gifts {
       is_party = gift.giver == family or gift.receiver == family
       if gift.year == year and is_party and @same(gift.name, name) { has = true }
@@ -63,81 +199,15 @@ pub fn Diary.may_have(self, family: Family, name: Name) -> Bool {
   has
 }
 
-// Returns what the family offered and counted in 2022, and what it has given and received since.
+// Returns what the family offered and counted this season, and has given and received since.
 pub fn Diary.accounts(self, family: Family, name: Name) -> (Int, Int, Int, Int) {
-  reports = @reports_of(family, name).filter(each => each.year == 2022)
-  gifts = @gifts.filter(gift => gift.year == 2022 and @same(gift.name, name))
+  season = @season() else panic("there's no harvest")
+  reports = @reports_of(family, name).filter(each => each.year == season)
+  gifts = @gifts.filter(gift => gift.year >= season and @same(gift.name, name))
   (
     reports.sum(each => each.offered),
-    reports.sum(each => each.kept + each.offered),
+    reports.sum(each => each.tubers()),
     gifts.filter(gift => gift.giver == family).sum(gift => gift.tubers),
     gifts.filter(gift => gift.receiver == family).sum(gift => gift.tubers),
   )
-}
-
-fn report(edit book: Book, edit diary: Diary, row: Report) {
-  cells = "{row.family.text},{row.name.name},{row.kept + row.offered},{row.offered},"
-  _ = recording.record_harvest(
-    edit book,
-    row.year,
-    "family,variety,tubers,offered,fared\n{cells}",
-    true,
-  )
-  diary.reports.retain(
-    each => (each.year, each.family, each.name) != (row.year, row.family, row.name)
-  )
-  diary.reports.push(row)
-}
-
-fn take_step(edit book: Book, edit diary: Diary, step: Step) {
-  match step {
-    :report(row) => report(edit book, edit diary, row)
-    :run_out(year, family, name) => {
-      report(edit book, edit diary, Report { year, family, name, kept: 0, offered: 0 })
-    }
-    :give(gift) => {
-      if gift.giver == gift.receiver { return }
-      cells = "{gift.giver.text},{gift.receiver.text},{gift.name.name},{gift.tubers}"
-      _ = recording.record_gifts(edit book, gift.year, "from,to,variety,tubers\n{cells}", true)
-      diary.gifts.retain(each => Handover { ..each, tubers: gift.tubers } != gift)
-      if gift.tubers > 0 { diary.gifts.push(gift) }
-    }
-    :join(a, b) => {
-      growers = diary.reports.filter(each => each.kept + each.offered > 0)
-      is_confirmed = a != b
-        and growers.any(x => growers.any(y => x.name == a and y.name == b and x.family != y.family))
-      everyone = Family.all.map(family => copy family.text)
-      if is_confirmed {
-        _ = naming.join(edit book, a.name, b.name, everyone)
-        diary.joins.extend([(a, b), (b, a)])
-      } else {
-        expect naming.join(edit book, a.name, b.name, everyone) fails _
-      }
-    }
-    :split(a, b) => if diary.joins.has((a, b)) {
-      _ = naming.split(edit book, a.name, b.name)
-      diary.joins.retain(pair => pair != (a, b) and pair != (b, a))
-    }
-    :set_private(family, name, is_private) => {
-      _ = privacy.set_private(edit book, family.text, name.name, is_private)
-      for other in Name.all.filter(each => diary.same(name, each)) {
-        diary.secrets.retain(secret => secret != (family, other))
-        if is_private { diary.secrets.add((family, other)) }
-      }
-    }
-  }
-}
-
-// Starts with every name recorded, and with 2022 as the season.
-pub fn play(steps: [Step]) -> (Book, Diary) {
-  var book = Book(), diary = Diary {}
-  for family, home in homes() { book.set_home(family, home) }
-  start = [
-    Report { year: 2022, family: :quispe, name: :puka, kept: 20, offered: 15 },
-    Report { year: 2022, family: :mamani, name: :wila, kept: 2, offered: 12 },
-    Report { year: 2020, family: :yupanqui, name: :yana, kept: 9, offered: 9 },
-  ]
-  for row in start { report(edit book, edit diary, row) }
-  for step in steps { take_step(edit book, edit diary, step) }
-  (book, diary)
 }

@@ -1,0 +1,125 @@
+// Takes generated steps in both the program and the diary.
+import json
+import ./book { Book, Gift, Harvest, Home, Join }
+import ./diary { Diary, Family, Name, Report, Step }
+import ./forgetting
+import ./naming
+import ./privacy
+import ./recording
+
+// Starts with every family and name recorded, and with 2022 as the season.
+const opening: List<Step> = [
+  :move(:quispe, :lares_high),
+  :move(:huaman, :lares_low),
+  :move(:mamani, :pisac_high),
+  :move(:yupanqui, :ocongate),
+  :report(Report { year: 2022, family: :quispe, name: :puka, kept: 20, offered: 15 }, false),
+  :report(Report { year: 2022, family: :mamani, name: :wila, kept: 2, offered: 12 }, false),
+  :report(Report { year: 2020, family: :yupanqui, name: :yana, kept: 9, offered: 9 }, false),
+]
+
+pub fn play(steps: [Step]) -> (Book, Diary) {
+  var book = Book(), diary = Diary {}
+  for step in opening + steps { take_step(edit book, edit diary, step) }
+  (book, diary)
+}
+
+// The program has to refuse just the steps that the diary does. As in a real run, a refused step's
+// book is thrown away.
+pub fn take_step(edit book: Book, edit diary: Diary, step: Step) {
+  var changed = copy book
+  is_done = {
+    _ = carry_out(edit changed, step, diary.members())
+    true
+  } catch _ {
+    false
+  }
+
+  expect is_done == diary.note(step)
+  if is_done { book = changed }
+}
+
+fn carry_out(edit book: Book, step: Step, members: [Family]) -> Text {
+  match step {
+    :report(row, is_correction) => report(edit book, row, "{row.offered}", is_correction)
+    :report_private(row) => report(edit book, Report { ..row, offered: 0 }, "private", true)
+    :run_out(year, family, name) => report(edit book, Report { year, family, name }, "", true)
+    :give(gift, is_correction) => {
+      cells = "{gift.giver.text},{gift.receiver.text},{gift.name.name},{gift.tubers}"
+      recording.record_gifts(edit book, gift.year, "from,to,variety,tubers\n{cells}", is_correction)
+    }
+    :join(a, b) => naming.join(edit book, a.name, b.name, members.map(family => copy family.text))
+    :split(a, b) => naming.split(edit book, a.name, b.name)
+    :set_private(family, name, is_private) => {
+      privacy.set_private(edit book, family.text, name.name, is_private)
+    }
+    :move(family, place) => {
+      cells = "{family.text},{place.valley},{place.altitude}"
+      recording.record_families(edit book, "family,valley,altitude\n{cells}")
+    }
+    :forget_row(year, family, name) => {
+      forgetting.forget_harvest(edit book, year, family.text, name.name)
+    }
+    :forget_family(family) => forgetting.forget_family(edit book, family.text)
+  }
+}
+
+fn report(edit book: Book, row: Report, offer: Str, is_correction: Bool) -> Text {
+  altitude = row.plot.map(plot => "{plot.altitude}") else ""
+  sheet = """
+    family,variety,tubers,offered,fared,tip,altitude
+    {row.family.text},{row.name.name},{row.tubers()},{offer},{row.fared?.name else ""},{row.tip?.name else ""},{altitude}
+    """
+  recording.record_harvest(edit book, row.year, sheet, is_correction)
+}
+
+fn expect_same_records(book: Book, diary: Diary) {
+  expect book.families == Map.of_pairs(diary.homes.map((family, place) => {
+    (copy family.text, Home { valley: place.valley, altitude: place.altitude })
+  }))
+
+  expect book.joins == diary.joins.map(join => Join {
+    first: join.first.name,
+    second: join.second.name,
+    confirmed_by: join.by.map(family => copy family.text),
+  })
+
+  expect book.season() == diary.season().map(season => season)
+  expect book.names.keys() == diary.names.map(name => copy name.name)
+  for name in diary.names { expect_same_name(book, diary, name) }
+}
+
+fn expect_same_name(book: Book, diary: Diary, name: Name) {
+  records = book.names[name.name]
+  expect records.harvests == diary.reports.filter(row => row.name == name).map(row => Harvest {
+    year: row.year,
+    family: row.family.text,
+    tubers: row.tubers(),
+    offered: row.offered,
+    altitude: row.altitude(),
+    fared: row.fared,
+    tip: row.tip.map(tip => copy tip.name),
+  })
+
+  expect records.gifts == diary.gifts.filter(gift => gift.name == name).map(gift => {
+    Gift {
+      year: gift.year,
+      giver: gift.giver.text,
+      receiver: gift.receiver.text,
+      tubers: gift.tubers,
+    }
+  })
+
+  private_to = Family.all.filter(family => diary.secrets.has((family, name)))
+  expect records.private_to.sorted() == private_to.map(family => copy family.text).sorted()
+}
+
+test "after each step, the book holds just what the diary does" (steps: List<Step>) {
+  var (book, diary) = play([])
+  for step in steps {
+    take_step(edit book, edit diary, step)
+    expect_same_records(book, diary)
+  }
+
+  expect_same_records(json.decode_saved<Book>(json.encode(book)), diary)
+}
