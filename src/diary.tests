@@ -211,3 +211,52 @@ pub fn Diary.accounts(self, family: Family, name: Name) -> (Int, Int, Int, Int) 
     gifts.filter(gift => gift.receiver == family).sum(gift => gift.tubers),
   )
 }
+
+// The first name of each variety that has any records.
+pub fn Diary.varieties(self) -> List<Name> {
+  recorded = @reports.map(each => each.name) + @gifts.map(gift => gift.name)
+  @names.filter(name => @names_of(name)[0] == name and recorded.any(other => @same(name, other)))
+}
+
+// The tubers that the family is known to have now.
+pub fn Diary.stock(self, family: Family, name: Name) -> Int {
+  (_, counted, given, received) = @accounts(family, name)
+  max(counted + received - given, 0)
+}
+
+pub fn Diary.tubers(self, name: Name) -> Int { Family.all.sum(family => @stock(family, name)) }
+
+pub fn Diary.valleys(self, name: Name) -> Set<Text> {
+  holders = Family.all.filter(family => @stock(family, name) > 0)
+  Set.of(holders.map(family => copy @valley(family)))
+}
+
+// Returns the latest year since which a third of the tubers have gone, and how many have.
+pub fn Diary.fall(self, name: Name) -> (Int, Int)? {
+  season = try @season()
+  left = Family.all.sum(family => @counted(family, name, season) else 0)
+  for since in reverse 2020..season {
+    var fewer = 0
+    for family in Family.all {
+      before = @counted(family, name, since) else continue
+      match @counted(family, name, season) {
+        some(now) => fewer += before - now
+        none => if not @may_have(family, name) { fewer += before }
+      }
+    }
+
+    if fewer > 0 and fewer * 2 >= left { return (since, fewer) }
+  }
+
+  none
+}
+
+// Returns none if the family didn't mention the variety that year.
+fn Diary.counted(self, family: Family, name: Name, year: Int) -> Int? {
+  reports = @reports_of(family, name).filter(each => each.year == year)
+  if reports.is_empty() { none } else { reports.sum(each => each.tubers()) }
+}
+
+pub fn Diary.has_reported(self, family: Family) -> Bool {
+  @reports.any(each => each.family == family and @season() == each.year)
+}
