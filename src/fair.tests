@@ -1,8 +1,9 @@
 // Checks the fair against the diary, after generated histories.
-import ./diary { Family, Handover, Name, Season, Step }
+import ./book { Outcome }
+import ./diary { Diary, Family, Handover, Name, Report, Season, Step }
 import ./playing { play }
 
-fn printed_gifts(book: Book, season: Season) -> List<Handover> {
+fn sheet_gifts(book: Book, season: Season) -> List<Handover> {
   csv.rows(fair_sheet(book, season), ',')[1..].map(row => Handover {
     year: season,
     giver: Family.from_name(row[0].lower_ascii()) else panic("not a family"),
@@ -12,10 +13,10 @@ fn printed_gifts(book: Book, season: Season) -> List<Handover> {
   })
 }
 
-test "the printed gifts respect every family's offers and privacy" (steps: List<Step>) {
+test "the gifts respect every family's offers and privacy" (steps: List<Step>) {
   (book, diary) = play(steps)
   season = diary.season() else return
-  gifts = printed_gifts(book, season)
+  gifts = sheet_gifts(book, season)
   for gift in gifts {
     (offered, counted, given, _) = diary.accounts(gift.giver, gift.name)
     asked = gifts
@@ -25,7 +26,11 @@ test "the printed gifts respect every family's offers and privacy" (steps: List<
     expect not diary.is_private(gift.giver, gift.name)
     expect not diary.is_private(gift.receiver, gift.name)
     expect not diary.may_have(gift.receiver, gift.name)
-    expect diary.reports.any(each => each.family == gift.receiver and each.year == season)
+    expect diary.has_reported(gift.receiver)
+    expect 1 <= gift.tubers <= 10
+    expect diary.reports.any(each => {
+      (each.year, each.family, each.name) == (season, gift.giver, gift.name) and each.offered > 0
+    })
   }
 }
 
@@ -49,8 +54,104 @@ test "a variety in one valley is sent to another whenever it can be" (steps: Lis
     })
 
     if valleys.size == 1 and has_giver and has_receiver {
-      expect printed_gifts(book, season)
+      expect sheet_gifts(book, season)
         .any(gift => diary.same(gift.name, name) and not valleys.has(diary.valley(gift.receiver)))
     }
   }
+}
+
+fn expected_reasons(diary: Diary, name: Name) -> List<Text> {
+  var reasons = List<Text>()
+  if diary.tubers(name) == 0 { return reasons }
+  if diary.valleys(name).size == 1 { reasons.push("known in only one valley") }
+  if diary.fall(name) is not none { reasons.push("dwindling") }
+  if diary.tubers(name) < 30 { reasons.push("few tubers") }
+  reasons
+}
+
+fn open_reports(diary: Diary, name: Name) -> List<Report> {
+  diary.names_of(name)
+    .flat_map(other => diary.reports.filter(each => each.name == other))
+    .filter(each => not diary.is_private(each.family, name))
+}
+
+fn is_open_name(diary: Diary, name: Name) -> Bool {
+  open_reports(diary, name).any(each => each.name == name)
+    or diary.gifts.any(gift => gift.name == name and not diary.is_private(gift.receiver, name))
+}
+
+fn expected_title(diary: Diary, name: Name) -> Text {
+  diary.names_of(name).filter(each => is_open_name(diary, each)).map(each => each.name).join(" = ")
+}
+
+fn expected_gift(diary: Diary, gift: Handover) -> Text {
+  home = diary.homes[gift.receiver]
+  low = home.altitude / 200 * 200
+  nearby = open_reports(diary, gift.name).filter(each => low <= each.altitude() < low + 200)
+  results = Outcome.all.filter_map(outcome => {
+    times = nearby.count(each => each.fared == outcome)
+    if times > 0 { some("{times} {outcome.name}") } else { none }
+  })
+
+  giver = "{gift.giver.text} ({diary.valley(gift.giver)})"
+  receiver = "{gift.receiver.text} ({home.valley}, {home.altitude} m)"
+  "\n  {giver} gives {gift.tubers} {gift.name.name} to {receiver}"
+    + "\n    Results at {low}-{low + 199} m: "
+    + if results.is_empty() { "none yet" } else { results.join(", ") }
+}
+
+fn expected_tips(diary: Diary, name: Name, givers: [Family]) -> Text {
+  reports = open_reports(diary, name).sorted_by(each => {
+    (not givers.has(each.family), -each.year, each.family.text, each.tip?.name else "")
+  })
+
+  var shown = List<Report>(), lines = ""
+  for report in reports {
+    tip = report.tip else continue
+    if shown.size == 3 or shown.any(each => each.family == report.family and each.tip == tip) {
+      continue
+    }
+
+    shown.push(report)
+    lines.add(
+      "\n  Tip from {report.family.text} ({report.altitude()} m, {report.year}): {tip.name}"
+    )
+  }
+
+  lines
+}
+
+// The gifts are the sheet's, which the tests above judge. All the rest comes from the diary.
+test "the printed list has the sheet's gifts, and just the open names, results and tips" (
+  steps: List<Step>,
+) {
+  (book, diary) = play(steps)
+  season = diary.season() else return
+  gifts = sheet_gifts(book, season)
+  at_risk = diary.varieties()
+    .filter(name => not expected_reasons(diary, name).is_empty())
+    .sorted_by(name => (diary.tubers(name), expected_title(diary, name)))
+  expect gifts.all(gift => at_risk.any(name => diary.same(name, gift.name)))
+
+  count = gifts.size.with_noun("gift", "gifts")
+  var expected = "Seed fair after the {season} harvest: {count} suggested.", left_out = List<Text>()
+  for name in at_risk {
+    own = gifts.filter(gift => diary.same(name, gift.name))
+    title = expected_title(diary, name)
+    if not own.is_empty() {
+      expected.add("\n\n{title} ({expected_reasons(diary, name).join(", ")})")
+      for gift in own { expected.add(expected_gift(diary, gift)) }
+      expected.add(expected_tips(diary, name, own.map(gift => gift.giver)))
+    } else if Family.all.any(
+      each => diary.stock(each, name) > 0 and not diary.is_private(each, name)
+    ) {
+      left_out.push(title)
+    }
+  }
+
+  if not left_out.is_empty() {
+    expected.add("\n\nAt risk, with no gift to suggest: {left_out.join(", ")}")
+  }
+
+  expect fair_list(book, season) == expected
 }
