@@ -1,7 +1,8 @@
 // Checks the fair against the diary, after generated histories.
+import json
 import ./book { Outcome }
 import ./diary { Diary, Family, Handover, Name, Report, Season, Step }
-import ./playing { play }
+import ./playing { play, take_step }
 
 fn sheet_gifts(book: Book, season: Season) -> List<Handover> {
   csv.rows(fair_sheet(book, season), ',')[1..].map(row => Handover {
@@ -154,4 +155,46 @@ test "the printed list has the sheet's gifts, and just the open names, results a
   }
 
   expect fair_list(book, season) == expected
+}
+
+fn all_that_is_public(book: Book, season: Season) -> (Text, Text) {
+  (fair_list(book, season), fair_sheet(book, season))
+}
+
+test "the fair can't tell what a private family offered, advised or saw" (
+  steps: List<Step>,
+  other: Report,
+) {
+  var (book, diary) = play(steps)
+  take_step(edit book, edit diary, :set_private(other.family, other.name, true))
+  season = diary.season() else return
+  before = all_that_is_public(book, season)
+  for row in diary.reports.filter(each => diary.is_private(each.family, each.name)) {
+    // The count stays, since private tubers count toward a variety's safety.
+    changed = Report {
+      ..row,
+      kept: row.offered,
+      offered: row.kept,
+      fared: other.fared,
+      tip: other.tip,
+      plot: other.plot,
+    }
+
+    take_step(edit book, edit diary, :report(changed, true))
+    expect all_that_is_public(book, season) == before
+  }
+}
+
+test "the fair can't tell how a private name is spelled" (steps: List<Step>, name: Name) {
+  var (book, diary) = play(steps)
+  for row in diary.reports.filter(each => each.name == name) {
+    take_step(edit book, edit diary, :set_private(row.family, name, true))
+  }
+
+  season = diary.season() else return
+  if is_open_name(diary, name) { return }
+  for spelling in ["allqa", "yuraq"] {
+    renamed = json.decode_saved<Book>(json.encode(book).replace(name.name, spelling))
+    expect all_that_is_public(renamed, season) == all_that_is_public(book, season)
+  }
 }
