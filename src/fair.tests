@@ -70,6 +70,35 @@ fn expected_reasons(diary: Diary, name: Name) -> List<Text> {
   reasons
 }
 
+test "a variety at risk gets its two gifts, unless nobody can give or take one" (
+  steps: List<Step>,
+) {
+  (book, diary) = play(steps)
+  season = diary.season() else return
+  for name in diary.varieties().filter(each => not expected_reasons(diary, each).is_empty()) {
+    gifts = sheet_gifts(book, season).filter(gift => diary.same(gift.name, name))
+    made = diary.gifts.count(gift => diary.same(gift.name, name) and gift.year >= season)
+    wanted = max(2 - made, if diary.valleys(name).size == 1 { 1 } else { 0 })
+    expect gifts.size <= wanted
+    expect Set.of(gifts.map(gift => gift.receiver)).size == gifts.size
+
+    open = Family.all.filter(family => not diary.is_private(family, name))
+    has_giver = open.any(family => {
+      (offered, counted, given, _) = diary.accounts(family, name)
+      leaving = given + gifts.filter(gift => gift.giver == family).sum(gift => gift.tubers)
+      leaving < offered and (leaving + 1) * 2 <= counted
+    })
+
+    has_receiver = open.any(family => {
+      diary.has_reported(family)
+        and not diary.may_have(family, name)
+        and not gifts.any(gift => gift.receiver == family)
+    })
+
+    if has_giver and has_receiver { expect gifts.size == wanted }
+  }
+}
+
 fn open_reports(diary: Diary, name: Name) -> List<Report> {
   diary.names_of(name)
     .flat_map(other => diary.reports.filter(each => each.name == other))
