@@ -41,6 +41,13 @@ test "gifts already made count against the offer, and aren't suggested again" {
     == ""
 }
 
+test "gifts from a later harvest still count if that harvest has been forgotten" {
+  harvests = [grew(2022, "Quispe", 100, 14)]
+  expect plan(harvests, [gave(2023, "Quispe", "Mamani", 10)]) == "Quispe to Yupanqui 4"
+  expect plan(harvests, [gave(2023, "Quispe", "Mamani", 1), gave(2023, "Quispe", "Huaman", 1)])
+    == ""
+}
+
 test "a private variety is neither asked for nor given" {
   harvests = [grew(2022, "Quispe", 100, 50), grew(2022, "Huaman", 100, 5)]
   expect plan(harvests, private_to: ["Quispe", "Mamani"]) == "Huaman to Yupanqui 5"
