@@ -78,14 +78,60 @@ pub type Book {
     every join in @joins { (old @joins).has(join) }
   }
 
+  // Each kind of record changes only by the methods that are there to change it.
+  claim every method except [set_private] { same_privacy(old self, self) }
+  claim every method except [set_harvest, remove_harvest] { same_harvests(old self, self) }
+  claim every method except [set_gift] { same_gifts(old self, self) }
+  claim every method except [join, split] { @joins == old @joins }
+  claim every method except [set_home, remove_family] { @families == old @families }
+
 pub Book is Json { is_saved = true }
+
+// These three are about one local name, and not the others that are joined to it.
+pub spec fn Book.harvests_of(self, name: Text) -> [Harvest] {
+  if @names.get(name) is some(records) { records.harvests } else { [] }
+}
+
+pub spec fn Book.gifts_of(self, name: Text) -> [Gift] {
+  if @names.get(name) is some(records) { records.gifts } else { [] }
+}
+
+pub spec fn Book.keeps_private(self, family: Text, name: Text) -> Bool {
+  @names.get(name) is some(records) and records.private_to.has(family)
+}
+
+pub spec fn same_harvests(was: Book, now: Book) -> Bool {
+  every name: Text { now.harvests_of(name) == was.harvests_of(name) }
+}
+
+pub spec fn same_gifts(was: Book, now: Book) -> Bool {
+  every name: Text { now.gifts_of(name) == was.gifts_of(name) }
+}
+
+pub spec fn same_privacy(was: Book, now: Book) -> Bool {
+  every family: Text, name: Text {
+    now.keeps_private(family, name) == was.keeps_private(family, name)
+  }
+}
 
 pub fn Book.new() -> Book { Book { families: Map() } }
 
-pub fn Book.set_home(edit self, family: Str, take home: Home) { @families[family] = home }
+pub fn Book.set_home(edit self, family: Str, take home: Home) {
+  claim @families.get(family) == home
+  claim every other: Text {
+    other == family or @families.get(other) == (old @families).get(other)
+  }
+
+  @families[family] = home
+}
 
 // Returns false, and keeps the family, if any record mentions it.
 pub fn Book.remove_family(edit self, family: Str) -> Bool {
+  claim if result { not @families.has(family) } else { @families == old @families }
+  claim every other: Text {
+    other == family or @families.get(other) == (old @families).get(other)
+  }
+
   if @names.any((_, records) => records.mentions(family)) { return false }
   if @joins.any(join => join.confirmed_by.has(family)) { return false }
   @families.retain((each, _) => each != family)
@@ -96,9 +142,18 @@ pub fn Book.harvest(self, name: Str, year: Year, family: Str) -> read Harvest? {
   (try @names.get(name)).harvests.first_where(each => each.year == year and each.family == family)
 }
 
+pub spec fn without_row(harvests: [Harvest], year: Year, family: Text) -> [Harvest] {
+  harvests.filter(each => each.year != year or each.family != family)
+}
+
 // Replaces anything that the family reported under this name for the same year.
 pub fn Book.set_harvest(edit self, name: Str, take harvest: Harvest) {
   require @families.has(harvest.family)
+  claim @harvests_of(name)
+    == without_row((old self).harvests_of(name), harvest.year, harvest.family) + [harvest]
+  claim every other: Text {
+    other == name or @harvests_of(other) == (old self).harvests_of(other)
+  }
 
   edit records = @names.get_or_insert(name, Records {})
   records.harvests.retain(each => each.year != harvest.year or each.family != harvest.family)
@@ -108,6 +163,10 @@ pub fn Book.set_harvest(edit self, name: Str, take harvest: Harvest) {
 // Removes the name too, unless something else is recorded about it.
 pub fn Book.remove_harvest(edit self, name: Str, year: Year, family: Str) {
   require @names.has(name)
+  claim @harvests_of(name) == without_row((old self).harvests_of(name), year, family)
+  claim every other: Text {
+    other == name or @harvests_of(other) == (old self).harvests_of(other)
+  }
 
   edit records = @names[name]
   records.harvests.retain(each => each.year != year or each.family != family)
@@ -121,6 +180,13 @@ pub fn Book.remove_harvest(edit self, name: Str, year: Year, family: Str) {
 // Replaces what the giver gave the receiver under this name that year. 0 tubers is no gift.
 pub fn Book.set_gift(edit self, name: Str, year: Year, giver: Str, receiver: Str, tubers: Tubers) {
   require @names.has(name), @families.has(giver), @families.has(receiver), giver != receiver
+  spec others = (old self).gifts_of(name)
+    .filter(gift => gift.year != year or gift.giver != giver or gift.receiver != receiver)
+  claim @gifts_of(name)
+    == if tubers > 0 { others + [Gift { year, giver, receiver, tubers }] } else { others }
+  claim every other: Text {
+    other == name or @gifts_of(other) == (old self).gifts_of(other)
+  }
 
   edit gifts = @names[name].gifts
   gifts.retain(gift => not gift.matches(year, giver, receiver))
@@ -130,6 +196,10 @@ pub fn Book.set_gift(edit self, name: Str, year: Year, giver: Str, receiver: Str
 pub fn Book.set_private(edit self, name: Str, family: Str, is_private: Bool) {
   require @names.has(name)
   claim @names[name].private_to.has(family) == is_private
+  claim every who: Text, what: Text {
+    (who == family and what == name)
+      or @keeps_private(who, what) == (old self).keeps_private(who, what)
+  }
 
   edit families = @names[name].private_to
   if is_private { families.push_unique(family) } else { families.retain(each => each != family) }
@@ -151,6 +221,7 @@ pub fn Book.join(edit self, join: Join) -> Bool {
 
   claim if result { @joins.has(join) } else { @joins == old @joins }
   claim every each in @joins { each == join or (old @joins).has(each) }
+  claim every each in old @joins { @joins.has(each) }
 
   is_confirmed = join.confirmed_by.any(a => join.confirmed_by.any(b => {
     a != b and @is_grower(a, join.first) and @is_grower(b, join.second)
@@ -165,7 +236,14 @@ fn Book.is_grower(self, family: Str, name: Str) -> Bool {
   records.harvests.any(harvest => harvest.family == family and harvest.tubers > 0)
 }
 
-pub fn Book.split(edit self, a: Str, b: Str) { @joins.retain(join => not join.is_between(a, b)) }
+pub fn Book.split(edit self, a: Str, b: Str) {
+  claim every join: Join {
+    is_named = (join.first == a and join.second == b) or (join.first == b and join.second == a)
+    @joins.has(join) == ((old @joins).has(join) and not is_named)
+  }
+
+  @joins.retain(join => not join.is_between(a, b))
+}
 
 // The year of the latest harvest, which is the one that every report is about.
 pub fn Book.season(self) -> Year? {
