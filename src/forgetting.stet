@@ -1,11 +1,27 @@
 // The commands that take back a mistake, such as a misspelled name.
-import ./book { Book, Year }
-import ./recording { known_name, member }
+import ./book { Book, Year, same_gifts, same_harvests, same_privacy, without_row }
+import ./recording { known_name, member_named }
 import ./refusal { refusal }
-import ./spelling { Spellings }
 
 pub fn forget_harvest(edit book: Book, year: Year, family_typed: Str, name_typed: Str) -> Text {
-  family = member(Spellings(book.families.keys()), family_typed)
+  claim same_privacy(old book, book) and same_gifts(old book, book)
+  claim book.joins == old book.joins and book.families == old book.families
+
+  // It removes the row that was named, and no other.
+  claim if succeeds {
+    whose = member_named(old book, family_typed)
+    every each: Text {
+      was = (old book).harvests_of(each)
+      book.harvests_of(each)
+        == if each == known_name(old book, name_typed) {
+          without_row(was, year, whose)
+        } else {
+          was
+        }
+    }
+  }
+
+  family = member_named(book, family_typed)
   name = known_name(book, name_typed)
   tubers = book.harvest(name, year, family)?.tubers
     else fail refusal("{family}'s {name} isn't recorded for {year}")
@@ -14,7 +30,22 @@ pub fn forget_harvest(edit book: Book, year: Year, family_typed: Str, name_typed
 }
 
 pub fn forget_family(edit book: Book, typed: Str) -> Text {
-  family = member(Spellings(book.families.keys()), typed)
+  claim same_privacy(old book, book)
+    and same_harvests(old book, book)
+    and same_gifts(old book, book)
+  claim book.joins == old book.joins
+  claim if succeeds {
+    every other: Text {
+      book.families.get(other)
+        == if other == member_named(old book, typed) {
+          none
+        } else {
+          (old book).families.get(other)
+        }
+    }
+  }
+
+  family = member_named(book, typed)
   if not book.remove_family(family) { fail refusal("{family} has records, so it has to stay") }
   "Forgot {family}."
 }

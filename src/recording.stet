@@ -129,7 +129,11 @@ fn find_name(names: Spellings, typed: Str) -> Text {
   names.find(typed) else fail refusal("no variety is called \"{typed}\"")
 }
 
-pub fn member(families: Spellings, typed: Str) -> Text {
+pub fn member_named(book: Book, typed: Str) -> Text {
+  member(Spellings(book.families.keys()), typed)
+}
+
+fn member(families: Spellings, typed: Str) -> Text {
   families.find(typed) else fail refusal("no family is called \"{typed}\"")
 }
 

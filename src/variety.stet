@@ -35,6 +35,7 @@ pub fn name_groups(book: Book) -> List<List<Text>> {
 
 pub fn variety_named(book: Book, name: Str) -> Variety {
   require book.names.has(name)
+  claim result.names.has(name) and is_whole(book, result)
 
   varieties(book).first_where(variety => variety.names.has(name))
     else panic("every name is in a variety")
