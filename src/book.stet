@@ -87,13 +87,22 @@ pub type Book {
 
 pub Book is Json { is_saved = true }
 
-// These three are about one local name, and not the others that are joined to it.
+// These are about one local name, and not the others that are joined to it.
 pub spec fn Book.harvests_of(self, name: Text) -> [Harvest] {
   if @names.get(name) is some(records) { records.harvests } else { [] }
 }
 
 pub spec fn Book.gifts_of(self, name: Text) -> [Gift] {
   if @names.get(name) is some(records) { records.gifts } else { [] }
+}
+
+pub spec fn Book.row_of(self, name: Text, year: Year, family: Text) -> Harvest? {
+  @harvests_of(name).first_where(each => each.year == year and each.family == family)
+}
+
+pub spec fn Book.gift_of(self, name: Text, year: Year, giver: Text, receiver: Text) -> Gift? {
+  @gifts_of(name)
+    .first_where(each => each.year == year and each.giver == giver and each.receiver == receiver)
 }
 
 pub spec fn Book.keeps_private(self, family: Text, name: Text) -> Bool {
@@ -155,6 +164,12 @@ pub fn Book.set_harvest(edit self, name: Str, take harvest: Harvest) {
     other == name or @harvests_of(other) == (old self).harvests_of(other)
   }
 
+  claim every what: Text, year: Year, family: Text {
+    is_replaced = what == name and year == harvest.year and family == harvest.family
+    @row_of(what, year, family)
+      == if is_replaced { some(harvest) } else { (old self).row_of(what, year, family) }
+  }
+
   edit records = @names.get_or_insert(name, Records {})
   records.harvests.retain(each => each.year != harvest.year or each.family != harvest.family)
   records.harvests.push(harvest)
@@ -186,6 +201,17 @@ pub fn Book.set_gift(edit self, name: Str, year: Year, giver: Str, receiver: Str
     == if tubers > 0 { others + [Gift { year, giver, receiver, tubers }] } else { others }
   claim every other: Text {
     other == name or @gifts_of(other) == (old self).gifts_of(other)
+  }
+
+  claim every what: Text, when: Year, from: Text, to: Text {
+    @gift_of(what, when, from, to)
+      == if what != name or when != year or from != giver or to != receiver {
+        (old self).gift_of(what, when, from, to)
+      } else if tubers > 0 {
+        some(Gift { year, giver, receiver, tubers })
+      } else {
+        none
+      }
   }
 
   edit gifts = @names[name].gifts

@@ -1,12 +1,21 @@
 // Copies the secretary's sheets into the book. Each function returns what to tell the secretary.
 // One that fails may have changed the book in part, so that book mustn't be saved.
-import ./book { Altitude, Book, Harvest, Home, Outcome, Year, max_altitude, max_tubers }
+import ./book {
+  Altitude, Book, Harvest, Home, Outcome, Year, max_altitude, max_tubers, same_gifts, same_harvests,
+  same_privacy,
+}
 import ./refusal { refusal }
 import ./sheet { Row }
 import ./spelling { Spellings }
 import ./variety { name_groups, varieties }
 
 pub fn record_families(edit book: Book, file: [u8]) -> Text {
+  claim same_privacy(old book, book)
+    and same_harvests(old book, book)
+    and same_gifts(old book, book)
+  claim book.joins == old book.joins
+  claim every family, _ in old book.families { book.families.has(family) }
+
   var families = Spellings(book.families.keys())
   var valleys = Spellings(book.families.map((_, home) => home.valley))
   var seen = Set<Text>()
@@ -28,15 +37,37 @@ pub fn record_families(edit book: Book, file: [u8]) -> Text {
   lines.join("\n")
 }
 
+spec fn privacy_lasts(was: Book, now: Book) -> Bool {
+  every family: Text, name: Text {
+    if was.keeps_private(family, name) { now.keeps_private(family, name) }
+  }
+}
+
+// Other years are as they were. In this one no row is lost, and only a correction changes one.
+spec fn harvests_last(was: Book, now: Book, year: Year, is_correction: Bool) -> Bool {
+  every name: Text, when: Year, family: Text {
+    before = was.row_of(name, when, family)
+    after = now.row_of(name, when, family)
+    after == before or (when == year and after is not none and (before is none or is_correction))
+  }
+}
+
 // A row may only replace a different one if `is_correction`, since a sheet that's given the wrong
 // year would otherwise erase that year's records.
 pub fn record_harvest(edit book: Book, year: Year, file: [u8], is_correction: Bool) -> Text {
+  claim privacy_lasts(old book, book)
+  claim harvests_last(old book, book, year, is_correction)
+  claim same_gifts(old book, book)
+  claim book.joins == old book.joins and book.families == old book.families
+
   families = Spellings(book.families.keys())
   known_names = book.names.keys()
   var names = Spellings(known_names), seen = Set<(Text, Text)>()
   var private_to = Map<Text, List<Text>>()
   required = ["family", "variety", "tubers", "offered", "fared"]
   sheet.each_row(file, required, ["altitude", "tip"], row => {
+    invariant harvests_last(old book, book, year, is_correction)
+
     family = member(families, row.name("family"))
     name = names.adopt(row.name("variety"))
     if not seen.add((family, name)) { fail refusal("{family}'s {name} is listed twice") }
@@ -62,6 +93,10 @@ fn says_private(row: Row) -> Bool { row.text("offered").equals_no_case_ascii("pr
 // Takes the families that wrote `private` beside each name. As with `papa private`, that covers all
 // of the variety's names, so that a later split doesn't free an offer under another of them.
 fn keep_private(edit book: Book, private_to: Map<Text, List<Text>>) {
+  claim privacy_lasts(old book, book)
+  claim same_harvests(old book, book) and same_gifts(old book, book)
+  claim book.joins == old book.joins and book.families == old book.families
+
   for names in name_groups(book) {
     for family in names.flat_map(name => copy private_to.get(name) else []) {
       for name in names { book.set_private(name, family, true) }
@@ -94,8 +129,21 @@ fn read_outcome(cell: Str) -> Outcome? {
   fail refusal("fared must be blank or one of {choices}, not \"{cell}\"")
 }
 
+// Other years are as they were. In this one, only a correction changes a gift or takes it back.
+spec fn gifts_last(was: Book, now: Book, year: Year, is_correction: Bool) -> Bool {
+  every name: Text, when: Year, giver: Text, receiver: Text {
+    before = was.gift_of(name, when, giver, receiver)
+    after = now.gift_of(name, when, giver, receiver)
+    after == before or (when == year and (before is none or is_correction))
+  }
+}
+
 // The gifts are facts, so one may be more than was offered. A row of 0 says that it didn't happen.
 pub fn record_gifts(edit book: Book, year: Year, file: [u8], is_correction: Bool) -> Text {
+  claim gifts_last(old book, book, year, is_correction)
+  claim same_privacy(old book, book) and same_harvests(old book, book)
+  claim book.joins == old book.joins and book.families == old book.families
+
   if year > (book.season() else 0) {
     fail refusal("no {year} harvest is recorded. Give the year that the tubers were harvested")
   }
@@ -104,6 +152,8 @@ pub fn record_gifts(edit book: Book, year: Year, file: [u8], is_correction: Bool
   names = Spellings(book.names.keys())
   var seen = Set<(Text, Text, Text)>(), recorded = 0
   sheet.each_row(file, ["from", "to", "variety", "tubers"], [], row => {
+    invariant gifts_last(old book, book, year, is_correction)
+
     giver = member(families, row.name("from"))
     receiver = member(families, row.name("to"))
     name = find_name(names, row.name("variety"))
