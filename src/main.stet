@@ -69,6 +69,32 @@ fn season(book: Book) -> Year {
 
 // Carries out the command, and returns what to print.
 fn run(options: Options) -> Text {
+  // These also cover a command that's added later. Only `share` ends privacy.
+  claim before Book.set_private(_, _, _, is_private) {
+    is_private or options.command is :share(_, _)
+  }
+
+  claim if options.command is not :join(_, _, _) { Book.join never called }
+  claim if options.command is not :split(_, _) { Book.split never called }
+  claim if options.command is not :forget(_) {
+    Book.remove_harvest never called and Book.remove_family never called
+  }
+
+  // Only --correct lets a sheet replace what's recorded.
+  claim before recording.record_harvest(_, year, _, is_correction) {
+    options.command is :harvest(given, _, how) and year == given and is_correction == how.correct
+  }
+
+  claim before recording.record_gifts(_, year, _, is_correction) {
+    options.command is :gifts(given, _, how) and year == given and is_correction == how.correct
+  }
+
+  claim never uses Book.set_harvest except [recording.record_harvest]
+  claim never uses Book.set_gift except [recording.record_gifts]
+
+  // Every write goes through the one function that saves all of a change or none of it.
+  claim never uses files except [files.read, storage.change]
+
   path: Path = if options.book is some(file) { file.path() } else { "potatoes.json" }
   match options.command {
     :families(sheet) => {
