@@ -14,6 +14,11 @@ pub spec fn linked(joins: [Join], a: Text, b: Text) -> Bool {
     or (linked(earlier, a, join.second) and linked(earlier, join.first, b))
 }
 
+// The names of the variety that has this one, each once.
+pub spec fn names_linked_to(book: Book, name: Text) -> [Text] {
+  book.names.keys().filter(other => linked(book.joins, name, other))
+}
+
 // The variety has just the names that confirmed joins link, and just their records.
 pub spec fn is_whole(book: Book, variety: Variety) -> Bool {
   holds_records(book, variety.names, variety.records) and every name in variety.names {
@@ -24,13 +29,43 @@ pub spec fn is_whole(book: Book, variety: Variety) -> Bool {
 pub fn varieties(book: Book) -> List<Variety> {
   claim every variety in result { is_whole(book, variety) }
 
+  // No variety is left out or listed twice, and none has a name twice.
+  claim every name, _ in book.names { result.count(variety => variety.names.has(name)) == 1 }
+  claim every variety in result {
+    variety.names.size > 0
+      and every name in variety.names { variety.names == names_linked_to(book, name) }
+  }
+
   name_groups(book).map(names => Variety { names, records: gather(book, names) })
 }
 
 // Returns the names of each variety.
 pub fn name_groups(book: Book) -> List<List<Text>> {
+  claim every name, _ in book.names { result.count(names => names.has(name)) == 1 }
+  claim every names in result {
+    names.size > 0 and every name in names {
+      book.names.has(name) and names == names_linked_to(book, name)
+    }
+  }
+
   labels = label_names(book)
-  book.names.keys().group_by(name => labels[name]).values()
+  all = book.names.keys()
+  groups = all.group_by(name => copy labels.get(name))
+  prove every label, names in groups {
+    every name in names {
+      book.names.has(name) and names == names_linked_to(book, name)
+    }
+  } by {
+    prove names == all.filter(other => labels.get(other) == label)
+    prove book.names.has(name) and labels.get(name) == label
+    filter_same(all, other => labels.get(other) == label, other => linked(book.joins, name, other))
+  }
+
+  prove every name in all { groups.values().count(names => names.has(name)) == 1 } by {
+    prove every label, names in groups { names.has(name) == (label == labels.get(name)) }
+  }
+
+  groups.values()
 }
 
 pub fn variety_named(book: Book, name: Str) -> Variety {
