@@ -3,19 +3,59 @@
 import csv
 import ./book { Book, Year }
 import ./growing { Band, outcomes_by_band, tally, tips }
-import ./planning { Fair, Suggestion, open_harvests, respects_givers, suggest }
+import ./planning { Fair, Suggestion, asked_of, open_harvests, respects_givers, suggest }
 import ./survey { Risk, Survey, survey }
-import ./variety { Variety, is_whole, varieties }
+import ./variety { Variety, is_whole, names_linked_to, varieties }
 
 const tips_shown = 3
 
 data Plan { variety: Variety, survey: Survey, gifts: List<Suggestion> }
+
+spec fn plans_for(plans: [Plan], name: Text) -> Int {
+  plans.count(plan => plan.variety.names.has(name))
+}
+
+// How many tubers of the variety with this name all the plans together ask of the family.
+spec fn asked_at_fair(plans: [Plan], family: Text, name: Text) -> Int {
+  plans.sum(plan => if plan.variety.names.has(name) { asked_of(plan.gifts, family) } else { 0 })
+}
+
+// With what it has given already, that's within the family's offer and leaves it half its count.
+// It reads the book itself, and not the records that were gathered for a plan.
+spec fn can_afford(book: Book, season: Year, family: Text, name: Text, asked: Int) -> Bool {
+  names = names_linked_to(book, name)
+  report = names
+    .flat_map(each => book.harvests_of(each))
+    .filter(each => each.family == family and each.year == season)
+  given = names
+    .flat_map(each => book.gifts_of(each))
+    .filter(each => each.giver == family and each.year >= season)
+  leaving = asked + given.sum(each => each.tubers)
+  asked == 0
+    or (leaving <= report.sum(each => each.offered)
+      and leaving * 2 <= report.sum(each => each.tubers))
+}
 
 // Returns a plan for each variety that's at risk. The rarest come first, and get first choice of
 // the families.
 fn plan_fair(book: Book, season: Year) -> List<Plan> {
   claim every plan in result {
     is_whole(book, plan.variety) and respects_givers(plan.gifts, plan.variety.records, season)
+  }
+
+  // The limit holds for the whole fair, and not only for each plan.
+  claim every name, _ in book.names {
+    every family: Text {
+      can_afford(book, season, family, name, asked_at_fair(result, family, name))
+    }
+  }
+
+  // The varieties that are planned are just those at risk, each once.
+  claim every variety in varieties(book) {
+    is_safe = survey(variety.records, book.families, season).state.risks().is_empty()
+    every name in variety.names {
+      plans_for(result, name) == if is_safe { 0 } else { 1 }
+    }
   }
 
   // Whichever of the names a family keeps private, it isn't down for a gift under another.
@@ -28,20 +68,63 @@ fn plan_fair(book: Book, season: Year) -> List<Plan> {
     }
   }
 
+  var plans = blank_plans(book, season)
+  spec blank = plans
+  var fair = Fair { season, homes: book.families, reporters: book.reporters(season) }
+  for edit plan in plans {
+    plan.gifts = suggest(plan.variety.records, plan.survey, edit fair)
+  }
+
+  prove plans.size == blank.size
+    and every i in 0..plans.size { plans[i].variety == blank[i].variety }
+  prove every name: Text { plans_for(plans, name) == plans_for(blank, name) }
+  prove every name, _ in book.names {
+    every family: Text {
+      can_afford(book, season, family, name, asked_at_fair(plans, family, name))
+    }
+  } by {
+    one_plan_is_affordable(book, season, plans, family, name)
+  }
+
+  plans
+}
+
+// Returns the plans in their order, with no gifts yet.
+fn blank_plans(book: Book, season: Year) -> List<Plan> {
+  claim every variety in varieties(book) {
+    is_safe = survey(variety.records, book.families, season).state.risks().is_empty()
+    every name in variety.names {
+      plans_for(result, name) == if is_safe { 0 } else { 1 }
+    }
+  }
+
+  claim every name, _ in book.names { plans_for(result, name) <= 1 }
+  claim every plan in result {
+    is_whole(book, plan.variety)
+      and every name in plan.variety.names { plan.variety.names == names_linked_to(book, name) }
+  }
+
   var plans = varieties(book).map(variety => Plan {
     variety,
     survey: survey(variety.records, book.families, season),
     gifts: [],
   })
 
+  spec all = plans
+  prove every name, _ in book.names { plans_for(all, name) == 1 }
   plans.retain(plan => not plan.survey.state.risks().is_empty())
-  plans.sort_by(plan => (plan.survey.tubers(), open_title(book, plan.variety)))
-
-  var fair = Fair { season, homes: book.families, reporters: book.reporters(season) }
-  for edit plan in plans {
-    plan.gifts = suggest(plan.variety.records, plan.survey, edit fair)
+  spec unsorted = plans
+  prove every plan in all {
+    every name in plan.variety.names {
+      plans_for(unsorted, name) == if plan.survey.state.risks().is_empty() { 0 } else { 1 }
+    }
+  } by {
+    prove book.names.has(name)
+    prove plans_for(all, name) == 1
   }
 
+  plans.sort_by(plan => (plan.survey.tubers(), open_title(book, plan.variety)))
+  prove every name: Text { plans_for(plans, name) == plans_for(unsorted, name) }
   plans
 }
 
@@ -128,4 +211,24 @@ fn open_title(book: Book, variety: Variety) -> Text {
 fn offered_as(book: Book, season: Year, variety: Variety, giver: Str) -> Text {
   variety.names.max_by(name => book.harvest(name, season, giver)?.offered else 0)
     else panic("a variety has a name")
+}
+
+// With at most one plan for a variety, what holds of that plan holds of the whole fair.
+proof fn one_plan_is_affordable(book: Book, season: Year, plans: [Plan], family: Text, name: Text) {
+  require plans_for(plans, name) <= 1
+  require every plan in plans {
+    is_whole(book, plan.variety)
+      and respects_givers(plan.gifts, plan.variety.records, season)
+      and if plan.variety.names.has(name) { plan.variety.names == names_linked_to(book, name) }
+  }
+
+  claim can_afford(book, season, family, name, asked_at_fair(plans, family, name))
+
+  if plans.first_where(plan => plan.variety.names.has(name)) is some(plan) {
+    prove asked_at_fair(plans, family, name) == asked_of(plan.gifts, family)
+    names = names_linked_to(book, name)
+    prove plan.variety.records.harvests == names.flat_map(each => book.harvests_of(each))
+    prove plan.variety.records.gifts == names.flat_map(each => book.gifts_of(each))
+    prove asked_of(plan.gifts, family) == 0 or plan.gifts.any(gift => gift.giver == family)
+  }
 }

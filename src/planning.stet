@@ -16,7 +16,7 @@ pub data Fair {
   received: Map<Text, Int> = Map(),  // How many gifts each family is down for so far.
 }
 
-spec fn asked_of(gifts: [Suggestion], family: Text) -> Int {
+pub spec fn asked_of(gifts: [Suggestion], family: Text) -> Int {
   gifts.sum(gift => if gift.giver == family { gift.tubers } else { 0 })
 }
 
