@@ -273,14 +273,43 @@ pub fn Book.split(edit self, a: Str, b: Str) {
 
 // The year of the latest harvest, which is the one that every report is about.
 pub fn Book.season(self) -> Year? {
+  claim every _, records in @names {
+    every harvest in records.harvests { result is some(year) and harvest.year <= year }
+  }
+
+  claim if result is some(year) {
+    any _, records in @names { records.harvests.any(harvest => harvest.year == year) }
+  }
+
   @names.filter_map((_, records) => records.harvests.map(harvest => harvest.year).max()).max()
+}
+
+pub spec fn Book.has_reported(self, family: Text, year: Year) -> Bool {
+  any _, records in @names { has_row(records.harvests, family, year) }
+}
+
+spec fn has_row(harvests: [Harvest], family: Text, year: Year) -> Bool {
+  harvests.any(harvest => harvest.family == family and harvest.year == year)
 }
 
 // The families that reported anything for that year.
 pub fn Book.reporters(self, year: Year) -> Set<Text> {
+  claim every family: Text { result.has(family) == @has_reported(family, year) }
+
   var reporters = Set<Text>()
   for _, records in @names {
-    for harvest in records.harvests {
+    invariant every family: Text {
+      reporters.has(family)
+        == any name, done in @names { not _rest.has(name) and has_row(done.harvests, family, year) }
+    }
+
+    spec earlier = reporters
+    for at, harvest in records.harvests {
+      invariant every family: Text {
+        reporters.has(family)
+          == (earlier.has(family) or has_row(records.harvests[..at], family, year))
+      }
+
       if harvest.year == year { reporters.add(harvest.family) }
     }
   }

@@ -58,6 +58,11 @@ fn plan_fair(book: Book, season: Year) -> List<Plan> {
     }
   }
 
+  // A family that didn't report is unknown, so it isn't down for a gift.
+  claim every plan in result {
+    every gift in plan.gifts { book.has_reported(gift.receiver, season) }
+  }
+
   // Whichever of the names a family keeps private, it isn't down for a gift under another.
   claim every plan in result {
     every name in plan.variety.names {

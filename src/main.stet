@@ -92,6 +92,9 @@ fn run(options: Options) -> Text {
   claim never uses Book.set_harvest except [recording.record_harvest]
   claim never uses Book.set_gift except [recording.record_gifts]
 
+  // The fair is planned for the latest harvest, and not from an older one's offers.
+  claim before fair.plan_fair(book, year) { book.season() == year }
+
   // Every write goes through the one function that saves all of a change or none of it.
   claim never uses files except [files.read, storage.change]
 
