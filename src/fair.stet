@@ -134,6 +134,8 @@ fn blank_plans(book: Book, season: Year) -> List<Plan> {
 }
 
 pub fn fair_list(book: Book, season: Year) -> Text {
+  claim never uses Variety.title  // That has the private names too.
+
   plans = plan_fair(book, season)
   gift_count = plans.sum(plan => plan.gifts.size).with_noun("gift", "gifts")
   var parts: List<Text> = ["Seed fair after the {season} harvest: {gift_count} suggested."]
@@ -171,6 +173,16 @@ pub fn fair_sheet(book: Book, season: Year) -> Text {
 }
 
 fn plan_lines(book: Book, season: Year, plan: Plan) -> List<Text> {
+  // Neither tips nor results are taken from a family that keeps the variety private.
+  spec private_to = plan.variety.records.private_to
+  claim before tips(shown) {
+    every harvest in shown { not private_to.has(harvest.family) }
+  }
+
+  claim before outcomes_by_band(shown) {
+    every harvest in shown { not private_to.has(harvest.family) }
+  }
+
   harvests = open_harvests(plan.variety.records)
   outcomes = outcomes_by_band(harvests)
   reasons = plan.survey.state.risks().map(reason).join(", ")
@@ -200,20 +212,28 @@ fn reason(risk: Risk) -> Text {
   }
 }
 
+fn open_title(book: Book, variety: Variety) -> Text { open_names(book, variety).join(" = ") }
+
 // Leaves out any name that's only used by families who keep the variety private.
-fn open_title(book: Book, variety: Variety) -> Text {
-  open_names = variety.names.filter(name => {
+fn open_names(book: Book, variety: Variety) -> List<Text> {
+  claim every name in result {
+    private_to = variety.records.private_to
+    book.harvests_of(name).any(harvest => not private_to.has(harvest.family))
+      or book.gifts_of(name).any(gift => not private_to.has(gift.receiver))
+  }
+
+  variety.names.filter(name => {
     records = book.names[name]
     users =
       records.harvests.map(harvest => harvest.family) + records.gifts.map(gift => gift.receiver)
     users.any(family => not variety.records.private_to.has(family))
   })
-
-  open_names.join(" = ")
 }
 
 // The name by which the giver knows the variety.
 fn offered_as(book: Book, season: Year, variety: Variety, giver: Str) -> Text {
+  claim variety.names.has(result)
+
   variety.names.max_by(name => book.harvest(name, season, giver)?.offered else 0)
     else panic("a variety has a name")
 }
