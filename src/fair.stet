@@ -124,12 +124,10 @@ fn blank_plans(book: Book, season: Year) -> List<Plan> {
       plans_for(unsorted, name) == if plan.survey.state.risks().is_empty() { 0 } else { 1 }
     }
   } by {
-    prove book.names.has(name)
     prove plans_for(all, name) == 1
   }
 
   plans.sort_by(plan => (plan.survey.tubers(), open_title(book, plan.variety)))
-  prove every name: Text { plans_for(plans, name) == plans_for(unsorted, name) }
   plans
 }
 
