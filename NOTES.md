@@ -11,12 +11,13 @@
 
 ## Rules that must always hold
 1. No family is asked for more tubers than it offered, counting what it has already given.
-2. No family is asked for a variety it keeps private, under any of that variety's names.
+2. No family is asked for a variety it keeps private, under any of that variety's names. That lasts
+   from year to year, until the family shares it.
 3. Two local names are joined only when growers confirm it.
 4. A family that didn't report is unknown, and its varieties are never declared lost.
 5. No family is asked to give away the seed it needs to keep a variety going.
 6. What the secretary has recorded isn't lost or half saved, whether by a bad sheet, a second run or
-   a power cut.
+   a power cut. A command changes only the records that it names.
 
 ## Other rules
 - Case, spacing and the kind of apostrophe don't tell two names apart. Accents and a missing
@@ -24,6 +25,8 @@
 - A family's last word stands. One that reported 0 tubers no longer has that variety, even if it's
   silent later. One that had some and never reports again stays unknown for good.
 - Once names are joined, a family's report under one of them is its report on the whole variety.
+- A family's offers under joined names add up. Its gift is listed under the name that it offered most
+  of, and so may be more than it offered under that name alone.
 - Both families in a gift may have the variety until they report a later harvest. Until the next
   harvest is recorded, the gift also counts toward the receiver's tubers and valley.
 - A family whose tubers aren't known for both years adds nothing to a variety's fall.

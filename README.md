@@ -70,18 +70,49 @@ to an altitude where it has done well, or else one near the giver's.
 ## What's proved, and what's tested
 
 Proved, for any records:
-- A variety's suggested gifts, added to those already made, never take more from a family than it
-  offered this season, or more than half of what it counted.
-- No gift is planned from or to a family that keeps the variety private, under any of its names.
-- A join is recorded just when two different families confirm it, a grower of each name. Two names
-  count as one variety just when a chain of recorded joins links them.
-- A variety is found lost just when every family that counted, gave or received it has reported none
-  in a later year. So a family's silence never makes it lost.
+- **Offers.** Over the whole fair, the gifts of a variety that are asked of a family, added to those
+  it has already made, are never more than it offered at the latest harvest, or than half of what it
+  counted. Joined names count together.
+- **Each variety once.** Every name is in exactly one variety. Each variety that's found at risk is
+  planned exactly once, and no other is. Which risks it has is only tested.
+- **Privacy at the fair.** No gift is planned from or to a family that keeps the variety private,
+  under any of its names, or to one that didn't report. The harvests that are picked for the list's
+  tips and results, and the names picked for its titles, come only from families that don't keep it
+  private. That nothing else gets printed is only tested.
+- **Privacy lasts.** Only `share` takes away a family's wish to keep a name private. Recording a
+  sheet, joining, splitting and forgetting never do. `private` and `share` change that one family's
+  wish under each of the variety's names, and nothing else.
+- **Other records stay.** A sheet changes no other year, and no other kind of record, except that a
+  harvest sheet can add privacy. Without `--correct` it changes no recorded harvest or gift, and
+  even with it no harvest row is lost. `forget` removes just the row or family that was named, and
+  `join` and `split` touch only the join of their two names.
+- **Joins.** Only `join` records one, and only when two different families confirm it, a grower of
+  each name. Two names count as one variety just when a chain of recorded joins links them.
+- **Losses.** A variety is found lost just when every family that counted, gave or received it has
+  reported none in a later year. So a family's silence never makes it lost.
 
-Only tested:
-- Reading the sheets into the book, matching spellings, choosing the latest season, and putting the
-  reports together, including leaving private tips and results off the fair's list.
-- That each variety is listed and planned just once, which risks it has, and that a gift is suggested
-  when one is possible and goes to a suitable family.
-- That two runs at once, a kill, a power cut or a failing disk leave the old records or the new ones.
+The proofs are about the book in memory and the plans that are made from it. They stop short of
+reading a sheet, matching a spelling, the file and the printed text. They also don't say that a good
+command is accepted, or that any gift is suggested.
+
+Only tested, by examples and by generated histories that are compared with a plain diary
+(src/diary.tests). Those have four families, three names and three years, and every command that
+writes:
+- That a sheet's rows are recorded as written, `private` among them, that `--correct` changes only
+  the rows in the sheet, that a harvest keeps its altitude, and that good commands are accepted.
+- The figures and risks in `status`, and that the book reads back as it was written.
+- That the fair's sheet keeps the rules above, that the printed list has the same gifts and the
+  right names, tips and results, and that a gift is suggested when one is possible.
+- That neither of those changes with a private family's offers, tips or results, or with the
+  spelling of a private name. Its count of tubers does affect them.
+
+Only tested by examples:
+- Other spellings, malformed sheets, the command line, the `variety` report, and choosing a receiver
+  by altitude.
+- That two runs at once, a kill, a power cut or a failing disk leave the old records or the new
+  ones.
 - Size: test/large.sh runs 400 families and 3,000 names over 10 harvests.
+
+Checked whenever the book is read: that harvests and gifts name only members, that no offer is above
+its count, and that each join has two families' word. A row that's copied in the file by hand isn't
+noticed, and counts twice.
