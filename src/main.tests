@@ -111,6 +111,19 @@ test "a harvest keeps its altitude when the family moves" with scenarios {
   })
 }
 
+test "a sheet with no tip column leaves the recorded tips alone" with scenarios {
+  with_families(() => {
+    harvest(2022, "Quispe,Puka,40,,,Plant early.")
+    columns = "family,variety,tubers,offered,fared"
+    _ = papa("harvest 2022 - --correct", "{columns}\nQuispe,Puka,45,,")
+    expect papa("variety Puka").ends_with("Quispe (3900 m, 2022): Plant early.")
+    _ = papa("harvest 2022 -", "{columns}\nQuispe,Puka,45,,")
+
+    _ = papa("harvest 2022 - --correct", "{harvest_columns}\nQuispe,Puka,45,,,")
+    expect not papa("variety Puka").contains("Plant early.")
+  })
+}
+
 table BadHarvest | row: Str             | reason: Str {
   stranger       | "Apaza,Puka,5,,,"    | `no family is called "Apaza"`
   twice          | "Quispe,puka,5,,,"   | "Quispe's Puka is listed twice"
