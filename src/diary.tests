@@ -52,7 +52,8 @@ fn Joining.is_between(self, a: Name, b: Name) -> Bool {
 
 pub type Step =
   | report(Report, is_correction: Bool)
-  | report_private(Report)  // The word `private` stands in place of the offer.
+  | report_private(Report)                       // The word `private` stands in place of the offer.
+  | report_briefly(Report, is_correction: Bool)  // The sheet has no optional column.
   | run_out(year: Season, family: Family, name: Name)
   | give(Handover, is_correction: Bool)
   | join(Name, Name)  // Every member confirms it.
@@ -78,6 +79,10 @@ pub fn Diary.note(edit self, step: Step) -> Bool {
     :report_private(row) => {
       if not @note_report(Report { ..row, offered: 0 }, true) { return false }
       @note_private(row.family, row.name, true)
+    }
+    :report_briefly(row, is_correction) => {
+      was = @reports.first_where(each => each.is_about(row.year, row.family, row.name))
+      return @note_report(Report { ..row, tip: was?.tip, plot: none }, is_correction)
     }
     :run_out(year, family, name) => return @note_report(Report { year, family, name }, true)
     :give(gift, is_correction) => return @note_gift(gift, is_correction)

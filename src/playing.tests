@@ -43,6 +43,10 @@ fn carry_out(edit book: Book, step: Step, members: [Family]) -> Text {
   match step {
     :report(row, is_correction) => report(edit book, row, "{row.offered}", is_correction)
     :report_private(row) => report(edit book, Report { ..row, offered: 0 }, "private", true)
+    :report_briefly(row, is_correction) => {
+      sheet = "family,variety,tubers,offered,fared\n{required_cells(row, "{row.offered}")}"
+      recording.record_harvest(edit book, row.year, sheet, is_correction)
+    }
     :run_out(year, family, name) => report(edit book, Report { year, family, name }, "", true)
     :give(gift, is_correction) => {
       cells = "{gift.giver.text},{gift.receiver.text},{gift.name.name},{gift.tubers}"
@@ -64,11 +68,15 @@ fn carry_out(edit book: Book, step: Step, members: [Family]) -> Text {
   }
 }
 
+fn required_cells(row: Report, offer: Str) -> Text {
+  "{row.family.text},{row.name.name},{row.tubers()},{offer},{row.fared?.name else ""}"
+}
+
 fn report(edit book: Book, row: Report, offer: Str, is_correction: Bool) -> Text {
   altitude = row.plot.map(plot => "{plot.altitude}") else ""
   sheet = """
     family,variety,tubers,offered,fared,tip,altitude
-    {row.family.text},{row.name.name},{row.tubers()},{offer},{row.fared?.name else ""},{row.tip?.name else ""},{altitude}
+    {required_cells(row, offer)},{row.tip?.name else ""},{altitude}
     """
   recording.record_harvest(edit book, row.year, sheet, is_correction)
 }
