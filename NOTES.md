@@ -44,4 +44,6 @@
   harvest.
 - A harvest keeps the altitude that it was recorded with, even if the family moves or the row is
   corrected. Only a figure in the sheet's `altitude` column changes it.
+- A sheet with no `tip` column leaves recorded tips alone. A blank in that column, with `--correct`,
+  removes one.
 - A sheet with an unknown column is refused. A count is at most a billion, and an altitude 7,000 m.

@@ -1,7 +1,7 @@
 // Copies the secretary's sheets into the book. Each function returns what to tell the secretary.
 // One that fails may have changed the book in part, so that book mustn't be saved.
 import ./book {
-  Altitude, Book, Harvest, Home, Outcome, Year, max_altitude, max_tubers, same_gifts, same_harvests,
+  Book, Harvest, Home, Outcome, Year, max_altitude, max_tubers, same_gifts, same_harvests,
   same_privacy,
 }
 import ./refusal { refusal }
@@ -72,10 +72,9 @@ pub fn record_harvest(edit book: Book, year: Year, file: [u8], is_correction: Bo
     name = names.adopt(row.name("variety"))
     if not seen.add((family, name)) { fail refusal("{family}'s {name} is listed twice") }
 
-    // The family may have moved since this row was first recorded.
-    altitude = book.harvest(name, year, family)?.altitude else book.families[family].altitude
-    harvest = read_harvest(row, year, family, altitude)
-    if not is_correction and book.harvest(name, year, family) is some(was) and was != harvest {
+    recorded = book.harvest(name, year, family)
+    harvest = read_harvest(row, year, family, book.families[family], recorded)
+    if not is_correction and recorded is some(was) and was != harvest {
       fail refusal("{family}'s {name} is already recorded for {year}. To change it, add --correct")
     }
 
@@ -104,21 +103,25 @@ fn keep_private(edit book: Book, private_to: Map<Text, List<Text>>) {
   }
 }
 
-fn read_harvest(row: Row, year: Year, family: Str, default_altitude: Altitude) -> Harvest {
+// A sheet that says nothing of the altitude or of tips leaves them as they were recorded.
+fn read_harvest(row: Row, year: Year, family: Str, home: Home, recorded: read Harvest?) -> Harvest {
   tubers = row.number("tubers", max_tubers)
   offered = if says_private(row) { 0 } else { row.optional_number("offered", max_tubers) else 0 }
   if offered > tubers {
     fail refusal("{family} offers {offered} tubers, but has only {tubers}")
   }
 
+  tip: Str = if row.has_column("tip") { row.text("tip") } else { recorded?.tip else "" }
   Harvest {
     year,
     family,
     tubers,
     offered,
-    altitude: row.optional_number("altitude", max_altitude) else default_altitude,
+    altitude: row.optional_number("altitude", max_altitude)
+      else recorded?.altitude
+      else home.altitude,
     fared: read_outcome(row.text("fared")),
-    tip: if row.text("tip").is_empty() { none } else { row.text("tip") },
+    tip: if tip.is_empty() { none } else { tip },
   }
 }
 

@@ -5,6 +5,8 @@ import ./spelling
 
 pub type Row { cells: Map<Text, Text> }
 
+pub fn Row.has_column(self, column: Str) -> Bool { @cells.has(column) }
+
 // Returns "" if the cell is blank, or if the sheet leaves this column out.
 pub fn Row.text(self, column: Str) -> Str {
   if @cells.get(column) is some(cell) { cell } else { "" }
@@ -40,7 +42,7 @@ pub fn each_row(file: [u8], required: [Str], optional: [Str], handle: fn(Row) fa
     while reader.next() {
       {
         row = read_row(reader.names, reader.row)
-        if not row.cells.is_empty() { handle(row) }
+        if row.cells.any((_, cell) => not cell.is_empty()) { handle(row) }
       } catch e {
         fail refusal("row {reader.row_number}: {e.message}")
       }
@@ -66,8 +68,10 @@ fn read_row(columns: [Text], cells: [Text]) -> Row {
   var row = Row { cells: Map() }
   for at, cell in cells {
     text = spelling.tidy(csv.unescape_formula(cell))
-    if text.is_empty() { continue }
-    if columns[at].is_empty() { fail refusal("\"{text}\" is in a column with no heading") }
+    if columns[at].is_empty() and not text.is_empty() {
+      fail refusal("\"{text}\" is in a column with no heading")
+    }
+
     row.cells[columns[at]] = text
   }
 
