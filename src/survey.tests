@@ -64,3 +64,24 @@ test "this season's gifts move tubers between valleys" {
   expect state(harvests, [gave(2022, "Quispe", "Mamani", 50)]) == :growing([:one_valley("Pisac")])
   expect state(harvests, [gave(2021, "Quispe", "Mamani", 10)]) == :growing([:one_valley("Lares")])
 }
+
+test "a gift to a family that ran out doesn't hide the fall" {
+  harvests = [
+    grew(2020, "Yupanqui", 500),
+    grew(2021, "Yupanqui", 0),
+    grew(2022, "Quispe", 60),
+    grew(2022, "Mamani", 60),
+  ]
+  expect state(harvests, [gave(2022, "Quispe", "Yupanqui", 1)])
+    == :growing([:dwindling(Decline { since: 2020, fewer: 500 })])
+}
+
+test "seed that was given away isn't a fall, unless its new family lost it" {
+  gifts = [gave(2021, "Quispe", "Mamani", 10), gave(2021, "Quispe", "Yupanqui", 10)]
+  giver = [grew(2021, "Quispe", 40), grew(2022, "Quispe", 15)]
+  expect state(giver + [grew(2022, "Mamani", 15), grew(2022, "Yupanqui", 15)], gifts)
+    == :growing([])
+  expect state(giver + [grew(2022, "Mamani", 15)], gifts) == :growing([])
+  expect state(giver + [grew(2022, "Mamani", 0), grew(2022, "Yupanqui", 5)], gifts)
+    == :growing([:dwindling(Decline { since: 2021, fewer: 20 }), :scarce])
+}
