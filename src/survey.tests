@@ -1,4 +1,5 @@
 import ./book { Gift }
+import ./diary { Count, Family, Season }
 import ./samples { gave, grew, homes }
 
 fn state(harvests: [Harvest], gifts: [Gift] = []) -> State {
@@ -84,4 +85,46 @@ test "seed that was given away isn't a fall, unless its new family lost it" {
   expect state(giver + [grew(2022, "Mamani", 15)], gifts) == :growing([])
   expect state(giver + [grew(2022, "Mamani", 0), grew(2022, "Yupanqui", 5)], gifts)
     == :growing([:dwindling(Decline { since: 2021, fewer: 20 }), :scarce])
+}
+
+fn fall(harvests: [Harvest], gifts: [Gift]) -> Risk? {
+  copy state(harvests, gifts).risks().first_where(risk => risk is :dwindling(_))
+}
+
+test "gifts made since the latest harvest don't change a fall" (
+  counts: Map<(Season, Family), Count>,
+  ran_out: Set<(Season, Family)>,
+  receivers: Set<Family>,
+) {
+  harvests = [grew(2022, "Condori", 9)] + counts.map(((year, family), tubers) => {
+    grew(year, family.text, if ran_out.has((year, family)) { 0 } else { tubers })
+  })
+
+  gifts = receivers.map(family => gave(2022, "Condori", family.text, 1))
+  expect fall(harvests, gifts) == fall(harvests, [])
+}
+
+// Every planting gives back exactly the seed that was planted, so tubers only change hands.
+test "a variety that loses no tuber never dwindles, whoever gives and whoever is silent" (
+  first: Map<Family, Count>,
+  handovers: Map<(Season, Family, Family), Count>,
+  silent: Set<(Season, Family)>,
+) {
+  var held = Map.of(Family.all, family => (family, Int(first.get(family) else 0)))
+  var harvests = List<Harvest>(), gifts = List<Gift>()
+  for year in 2020..=2022 {
+    for family, tubers in held {
+      if not silent.has((year, family)) { harvests.push(grew(year, family.text, tubers)) }
+    }
+
+    for (when, giver, receiver), most in handovers {
+      tubers = min(most, held[giver])
+      if when != year or giver == receiver or tubers == 0 { continue }
+      held[giver] -= tubers
+      held[receiver] += tubers
+      gifts.push(gave(year, giver.text, receiver.text, tubers))
+    }
+  }
+
+  expect fall(harvests, gifts) is none
 }
