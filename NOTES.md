@@ -30,6 +30,8 @@
 - Both families in a gift may have the variety until they report a later harvest. Until the next
   harvest is recorded, the gift also counts toward the receiver's tubers and valley.
 - A family whose tubers aren't known for both years adds nothing to a variety's fall.
+- Seed that was given away isn't a fall, unless the family that took it has lost it. Gifts made since
+  the latest harvest don't change a fall.
 - Offers last one season. An offer doesn't end privacy, and `harvest` says when one is being ignored.
 - `papa private`, and `private` in a sheet, cover all the names that the variety has then, even after
   a split. A name that's joined to it later is private for as long as it's joined.

@@ -189,12 +189,14 @@ pub fn Diary.is_private(self, family: Family, name: Name) -> Bool {
   Name.all.any(other => @same(name, other) and @secrets.has((family, other)))
 }
 
-// Goes through the years in order: each one's harvest, and then its gifts.
-pub fn Diary.may_have(self, family: Family, name: Name) -> Bool {
+// Goes through the years in order: each one's harvest, and then its gifts. With `at_harvest`, it
+// stops at that year's harvest.
+pub fn Diary.may_have(self, family: Family, name: Name, at_harvest: Int? = none) -> Bool {
   var has = false
   for year in 2020..=2022 {
     reports = @reports_of(family, name).filter(each => each.year == year)
     if not reports.is_empty() { has = reports.any(each => each.tubers() > 0) }
+    if at_harvest == year { break }
     for gift in @gifts {
       is_party = gift.giver == family or gift.receiver == family
       if gift.year == year and is_party and @same(gift.name, name) { has = true }
@@ -241,12 +243,17 @@ pub fn Diary.fall(self, name: Name) -> (Int, Int)? {
   season = try @season()
   left = Family.all.sum(family => @counted(family, name, season) else 0)
   for since in reverse 2020..season {
+    gifts = @gifts.filter(gift => @same(gift.name, name) and since <= gift.year < season)
     var fewer = 0
     for family in Family.all {
-      before = @counted(family, name, since) else continue
-      match @counted(family, name, season) {
-        some(now) => fewer += before - now
-        none => if not @may_have(family, name) { fewer += before }
+      before = @known(family, name, since) else continue
+      now = @known(family, name, season) else continue
+      received = gifts
+        .filter(gift => gift.receiver == family and @counted(gift.giver, name, since) is not none)
+        .sum(gift => gift.tubers)
+      given = gifts.filter(gift => gift.giver == family).sum(gift => gift.tubers)
+      if received > 0 or @counted(family, name, since) is not none {
+        fewer += before + received - given - now
       }
     }
 
@@ -254,6 +261,11 @@ pub fn Diary.fall(self, name: Name) -> (Int, Int)? {
   }
 
   none
+}
+
+// Returns none if the family may have had some at that harvest, and didn't say how many.
+fn Diary.known(self, family: Family, name: Name, year: Int) -> Int? {
+  if @may_have(family, name, year) { @counted(family, name, year) } else { 0 }
 }
 
 // Returns none if the family didn't mention the variety that year.

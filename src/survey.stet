@@ -67,7 +67,7 @@ pub fn survey(records: Records, homes: Map<Text, Home>, season: Year) -> Survey 
   } else if stock.is_empty() {
     :unknown
   } else {
-    :growing(find_risks(stock, valleys, find_decline(records, keepers, season)))
+    :growing(find_risks(stock, valleys, find_decline(records, season)))
   }
 
   Survey {
@@ -147,13 +147,15 @@ fn find_risks(stock: Map<Text, Int>, valleys: Set<Text>, decline: Decline?) -> L
 
 // Finds the latest of the last few years since which a third or more of the tubers have gone. Only
 // a family whose tubers are known for both years adds to the fall, so silence never looks like one.
-fn find_decline(records: Records, keepers: Set<Text>, season: Year) -> Decline? {
+fn find_decline(records: Records, season: Year) -> Decline? {
   now = count(records, season)
   left = now.values().sum()
+  unknown_now = uncounted(records, season)
   for since in reverse season - years_compared..season {
+    unknown_then = uncounted(records, since)
     var fewer = 0
-    for family, tubers in count(records, since) {
-      if keepers.has(family) and not now.has(family) { continue }
+    for family, tubers in follow_gifts(records, since, season) {
+      if unknown_then.has(family) or unknown_now.has(family) { continue }
       fewer += tubers - (now.get(family) else 0)
     }
 
@@ -161,4 +163,31 @@ fn find_decline(records: Records, keepers: Set<Text>, season: Year) -> Decline? 
   }
 
   none
+}
+
+// The families that may have had some at that year's harvest, and didn't say.
+fn uncounted(records: Records, year: Int) -> Set<Text> {
+  until_then = Records {
+    harvests: records.harvests.filter(harvest => harvest.year <= year),
+    gifts: records.gifts.filter(gift => gift.year < year),
+  }
+
+  find_keepers(until_then).difference(Set.of(count(records, year).keys()))
+}
+
+// Returns the tubers that were counted in `since`, moved by the gifts made before this season's
+// harvest. Seed that was given away hasn't gone, unless the family that took it has lost it.
+fn follow_gifts(records: Records, since: Int, season: Year) -> Map<Text, Int> {
+  counted = count(records, since)
+  gifts = records.gifts.filter(gift => since <= gift.year < season)
+  var tubers = copy counted
+  for gift in gifts {
+    if counted.has(gift.giver) { tubers.get_or_insert(gift.receiver, 0) += gift.tubers }
+  }
+
+  for gift in gifts {
+    if tubers.has(gift.giver) { tubers[gift.giver] -= gift.tubers }
+  }
+
+  tubers
 }
