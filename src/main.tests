@@ -213,6 +213,21 @@ test "joined names count as one variety until they're split" with scenarios {
   })
 }
 
+test "a row that's left out is unknown, even if the family lists a joined name" with scenarios {
+  with_families(() => {
+    harvest(2021, "Quispe,Puka,50,,,\nQuispe,Wila,40,,,\nHuaman,Wila,5,,,")
+    harvest(2022, "Quispe,Wila,0,,,\nHuaman,Wila,0,,,")
+    _ = papa("join Puka Wila --by Quispe --by Huaman")
+    expect papa("variety Puka").starts_with("Puka = Wila: unknown\n")
+
+    _ = papa("harvest 2022 - --correct", "{harvest_columns}\nQuispe,Wila,40,,,")
+    expect papa("variety Puka").starts_with("Puka = Wila: known only in Lares\n")
+
+    _ = papa("harvest 2022 - --correct", "{harvest_columns}\nQuispe,Wila,0,,,\nQuispe,Puka,0,,,")
+    expect papa("variety Puka").starts_with("Puka = Wila: lost\n")
+  })
+}
+
 test "a gift counts once, and a correction can take it back" with scenarios {
   with_families(() => {
     harvest(2022, "Quispe,Puka,40,10,,")
