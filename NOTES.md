@@ -24,7 +24,9 @@
   apostrophe do. The first spelling that was recorded is the one that's shown.
 - A family's last word stands. One that reported 0 tubers no longer has that variety, even if it's
   silent later. One that had some and never reports again stays unknown for good.
-- Once names are joined, a family's report under one of them is its report on the whole variety.
+- Once names are joined, a family's report under one of them is its report on the whole variety,
+  unless it has ever listed two of them in one harvest. Then a name that it leaves out is unknown,
+  and is neither a fall nor a loss, until it reports under that name again.
 - A family's offers under joined names add up. Its gift is listed under the name that it offered most
   of, and so may be more than it offered under that name alone.
 - Both families in a gift may have the variety until they report a later harvest. Until the next

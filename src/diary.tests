@@ -185,21 +185,36 @@ fn Diary.reports_of(self, family: Family, name: Name) -> List<Report> {
   @reports.filter(each => each.family == family and @same(each.name, name))
 }
 
+fn Diary.rows(self, family: Family, names: [Name], year: Int) -> List<Report> {
+  @reports.filter(each => each.family == family and each.year == year and names.has(each.name))
+}
+
 pub fn Diary.is_private(self, family: Family, name: Name) -> Bool {
   Name.all.any(other => @same(name, other) and @secrets.has((family, other)))
 }
 
+fn Diary.keeps_apart(self, family: Family, name: Name) -> Bool {
+  reports = @reports_of(family, name)
+  reports.any(a => reports.any(b => a.year == b.year and a.name != b.name))
+}
+
+pub fn Diary.may_have(self, family: Family, name: Name) -> Bool {
+  names = @names_of(name)
+  if not @keeps_apart(family, name) { return @may_have_under(family, names) }
+  names.any(each => @may_have_under(family, [each]))
+}
+
 // Goes through the years in order: each one's harvest, and then its gifts. With `at_harvest`, it
 // stops at that year's harvest.
-pub fn Diary.may_have(self, family: Family, name: Name, at_harvest: Int? = none) -> Bool {
+fn Diary.may_have_under(self, family: Family, names: [Name], at_harvest: Int? = none) -> Bool {
   var has = false
   for year in 2020..=2022 {
-    reports = @reports_of(family, name).filter(each => each.year == year)
+    reports = @rows(family, names, year)
     if not reports.is_empty() { has = reports.any(each => each.tubers() > 0) }
     if at_harvest == year { break }
     for gift in @gifts {
       is_party = gift.giver == family or gift.receiver == family
-      if gift.year == year and is_party and @same(gift.name, name) { has = true }
+      if gift.year == year and is_party and names.has(gift.name) { has = true }
     }
   }
 
@@ -241,20 +256,18 @@ pub fn Diary.valleys(self, name: Name) -> Set<Text> {
 // Returns the latest year since which a third of the tubers have gone, and how many have.
 pub fn Diary.fall(self, name: Name) -> (Int, Int)? {
   season = try @season()
-  left = Family.all.sum(family => @counted(family, name, season) else 0)
+  names = @names_of(name)
+  left = Family.all.sum(family => @counted(family, names, season) else 0)
   for since in reverse 2020..season {
-    gifts = @gifts.filter(gift => @same(gift.name, name) and since <= gift.year < season)
     var fewer = 0
     for family in Family.all {
-      before = @known(family, name, since) else continue
-      now = @known(family, name, season) else continue
-      received = gifts
-        .filter(gift => gift.receiver == family and @counted(gift.giver, name, since) is not none)
-        .sum(gift => gift.tubers)
-      given = gifts.filter(gift => gift.giver == family).sum(gift => gift.tubers)
-      if received > 0 or @counted(family, name, since) is not none {
-        fewer += before + received - given - now
-      }
+      if @is_unknown(family, names, since) or @is_unknown(family, names, season) { continue }
+      before = @started_with(family, names, since, season) else continue
+      fall = before - (@counted(family, names, season) else 0)
+      left_out = names
+        .filter(each => @keeps_apart(family, name) and @is_unknown(family, [each], season))
+        .sum(each => @started_with(family, [each], since, season) else 0)
+      fewer += if fall > 0 and left_out > 0 { max(fall - left_out, 0) } else { fall }
     }
 
     if fewer > 0 and fewer * 2 >= left { return (since, fewer) }
@@ -263,14 +276,25 @@ pub fn Diary.fall(self, name: Name) -> (Int, Int)? {
   none
 }
 
-// Returns none if the family may have had some at that harvest, and didn't say how many.
-fn Diary.known(self, family: Family, name: Name, year: Int) -> Int? {
-  if @may_have(family, name, year) { @counted(family, name, year) } else { 0 }
+// The family's share, after the gifts before `season`, of the tubers that were counted in `since`.
+fn Diary.started_with(self, family: Family, names: [Name], since: Int, season: Int) -> Int? {
+  gifts = @gifts.filter(gift => names.has(gift.name) and since <= gift.year < season)
+  received = gifts
+    .filter(gift => gift.receiver == family and @counted(gift.giver, names, since) is not none)
+    .sum(gift => gift.tubers)
+  given = gifts.filter(gift => gift.giver == family).sum(gift => gift.tubers)
+  counted = @counted(family, names, since)
+  if counted is none and received == 0 { none } else { (counted else 0) + received - given }
 }
 
-// Returns none if the family didn't mention the variety that year.
-fn Diary.counted(self, family: Family, name: Name, year: Int) -> Int? {
-  reports = @reports_of(family, name).filter(each => each.year == year)
+// The family may have had some at that harvest, and didn't say how many.
+fn Diary.is_unknown(self, family: Family, names: [Name], year: Int) -> Bool {
+  @may_have_under(family, names, year) and @counted(family, names, year) is none
+}
+
+// Returns none if the family mentioned none of the names that year.
+fn Diary.counted(self, family: Family, names: [Name], year: Int) -> Int? {
+  reports = @rows(family, names, year)
   if reports.is_empty() { none } else { reports.sum(each => each.tubers()) }
 }
 

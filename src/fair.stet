@@ -52,7 +52,7 @@ fn plan_fair(book: Book, season: Year) -> List<Plan> {
 
   // The varieties that are planned are just those at risk, each once.
   claim every variety in varieties(book) {
-    is_safe = survey(variety.records, book.families, season).state.risks().is_empty()
+    is_safe = survey(variety, book.families, season).state.risks().is_empty()
     every name in variety.names {
       plans_for(result, name) == if is_safe { 0 } else { 1 }
     }
@@ -97,7 +97,7 @@ fn plan_fair(book: Book, season: Year) -> List<Plan> {
 // Returns the plans in their order, with no gifts yet.
 fn blank_plans(book: Book, season: Year) -> List<Plan> {
   claim every variety in varieties(book) {
-    is_safe = survey(variety.records, book.families, season).state.risks().is_empty()
+    is_safe = survey(variety, book.families, season).state.risks().is_empty()
     every name in variety.names {
       plans_for(result, name) == if is_safe { 0 } else { 1 }
     }
@@ -109,11 +109,8 @@ fn blank_plans(book: Book, season: Year) -> List<Plan> {
       and every name in plan.variety.names { plan.variety.names == names_linked_to(book, name) }
   }
 
-  var plans = varieties(book).map(variety => Plan {
-    variety,
-    survey: survey(variety.records, book.families, season),
-    gifts: [],
-  })
+  var plans = varieties(book)
+    .map(variety => Plan { variety, survey: survey(variety, book.families, season), gifts: [] })
 
   spec all = plans
   prove every name, _ in book.names { plans_for(all, name) == 1 }

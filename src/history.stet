@@ -10,7 +10,7 @@ import ./variety { Variety }
 pub fn history(book: Book, variety: Variety, season: Year) -> Text {
   records = variety.records
   if records.is_blank() { fail refusal("nothing is recorded about {variety.title()}") }
-  found = survey(records, book.families, season)
+  found = survey(variety, book.families, season)
   joins = book.joins.filter(join => variety.names.has(join.first))
   gifts = records.gifts.sorted_by(gift => gift.year)
 

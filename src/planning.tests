@@ -1,5 +1,5 @@
 import ./book { Gift }
-import ./samples { gave, grew, homes }
+import ./samples { gave, grew, homes, puka }
 import ./survey { survey }
 
 fn new_fair() -> Fair {
@@ -7,7 +7,7 @@ fn new_fair() -> Fair {
 }
 
 fn plan_at(edit fair: Fair, records: Records) -> Text {
-  suggest(records, survey(records, homes(), 2022), edit fair)
+  suggest(records, survey(puka(records), homes(), 2022), edit fair)
     .map(gift => "{gift.giver} to {gift.receiver} {gift.tubers}")
     .join(", ")
 }

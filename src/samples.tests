@@ -1,5 +1,6 @@
 // Builds records for the tests.
-import ./book { Gift, Harvest, Home, Tubers, Year }
+import ./book { Gift, Harvest, Home, Records, Tubers, Year }
+import ./variety { Variety }
 
 pub fn homes() -> Map<Text, Home> {
   Map.of_pairs([
@@ -18,4 +19,9 @@ pub fn grew(year: Year, family: Str, tubers: Tubers, offered: Tubers = 0) -> Har
 
 pub fn gave(year: Year, giver: Str, receiver: Str, tubers: Tubers) -> Gift {
   Gift { year, giver, receiver, tubers }
+}
+
+// A variety that has just the one name.
+pub fn puka(records: Records) -> Variety {
+  Variety { names: ["Puka"], records, by_name: Map.of_pairs([("Puka", records)]) }
 }

@@ -9,10 +9,7 @@ data Line { title: Text, survey: Survey }
 pub fn status(book: Book, season: Year, shows_all: Bool) -> Text {
   var lines = varieties(book)
     .filter(variety => not variety.records.is_blank())
-    .map(variety => Line {
-      title: variety.title(),
-      survey: survey(variety.records, book.families, season),
-    })
+    .map(variety => Line { title: variety.title(), survey: survey(variety, book.families, season) })
 
   lines.sort_by(line => (Int(standing(line.survey.state)), line.survey.tubers(), line.title[..]))
 

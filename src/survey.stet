@@ -1,5 +1,6 @@
 // Works out how one variety stands in the latest season, from its records.
 import ./book { Harvest, Home, Records, Year }
+import ./variety { Variety }
 
 const few_tubers = 30
 const years_compared = 3
@@ -43,31 +44,46 @@ spec fn may_have(records: Records, family: Text) -> Bool {
     })
 }
 
-pub fn survey(records: Records, homes: Map<Text, Home>, season: Year) -> Survey {
+// A family that has listed two of the names in one harvest has to answer for each name.
+spec fn may_have_variety(variety: Variety, family: Text) -> Bool {
+  may_have(variety.records, family)
+    or (has_two_rows(variety.records, family)
+      and any _, own in variety.by_name { may_have(own, family) })
+}
+
+spec fn has_two_rows(records: Records, family: Text) -> Bool {
+  any row in records.harvests {
+    row.family == family
+      and records.harvests.count(other => other.family == family and other.year == row.year) > 1
+  }
+}
+
+pub fn survey(variety: Variety, homes: Map<Text, Home>, season: Year) -> Survey {
   // A variety is lost just when every family that had it has since reported none.
-  claim (result.state is :lost) == not any family: Text { may_have(records, family) }
+  claim (result.state is :lost) == not any family: Text { may_have_variety(variety, family) }
 
   // Silence never loses a variety: it's enough that a family had some when it last mentioned it.
-  claim every last in records.harvests {
+  spec harvests = variety.records.harvests
+  claim every last in harvests {
     if last.tubers > 0
-        and records.harvests.all(other => other.family != last.family or other.year <= last.year) {
+        and harvests.all(other => other.family != last.family or other.year <= last.year) {
       result.state is not :lost
     }
   }
 
-  keepers = find_keepers(records)
-  prove every harvest in records.harvests {
-    keepers.has(harvest.family) == may_have(records, harvest.family)
+  keepers = find_variety_keepers(variety)
+  prove every harvest in harvests {
+    keepers.has(harvest.family) == may_have_variety(variety, harvest.family)
   }
 
-  stock = find_stock(records, season)
+  stock = find_stock(variety.records, season)
   valleys = Set.of(stock.map((family, _) => homes[family].valley))
   state: State = if keepers.is_empty() {
     :lost
   } else if stock.is_empty() {
     :unknown
   } else {
-    :growing(find_risks(stock, valleys, find_decline(records, season)))
+    :growing(find_risks(stock, valleys, find_decline(variety, season)))
   }
 
   Survey {
@@ -76,6 +92,30 @@ pub fn survey(records: Records, homes: Map<Text, Home>, season: Year) -> Survey 
     valleys,
     state,
   }
+}
+
+fn find_variety_keepers(variety: Variety) -> Set<Text> {
+  claim every family: Text { result.has(family) == may_have_variety(variety, family) }
+
+  var keepers = find_keepers(variety.records)
+  for _, own in variety.by_name {
+    for family in find_keepers(own) {
+      if not keepers.has(family) and keeps_apart(variety.records, family) { keepers.add(family) }
+    }
+  }
+
+  keepers
+}
+
+// The family has listed two of the variety's names in one harvest, so it has seed under each, and
+// its row under one name says nothing about the other.
+fn keeps_apart(records: Records, family: Str) -> Bool {
+  claim result == has_two_rows(records, family)
+
+  records.harvests.any(row => {
+    row.family == family
+      and records.harvests.count(other => other.family == family and other.year == row.year) > 1
+  })
 }
 
 fn find_keepers(records: Records) -> Set<Text> {
@@ -147,22 +187,43 @@ fn find_risks(stock: Map<Text, Int>, valleys: Set<Text>, decline: Decline?) -> L
 
 // Finds the latest of the last few years since which a third or more of the tubers have gone. Only
 // a family whose tubers are known for both years adds to the fall, so silence never looks like one.
-fn find_decline(records: Records, season: Year) -> Decline? {
+fn find_decline(variety: Variety, season: Year) -> Decline? {
+  records = variety.records
   now = count(records, season)
   left = now.values().sum()
   unknown_now = uncounted(records, season)
   for since in reverse season - years_compared..season {
     unknown_then = uncounted(records, since)
+    left_out = left_out_tubers(variety, since, season)
     var fewer = 0
     for family, tubers in follow_gifts(records, since, season) {
       if unknown_then.has(family) or unknown_now.has(family) { continue }
-      fewer += tubers - (now.get(family) else 0)
+      fall = tubers - (now.get(family) else 0)
+
+      // Tubers that were left out may have been counted under the other name, so they're no gain.
+      fewer += fall - (left_out.get(family) else 0).clamp(0, max(fall, 0))
     }
 
     if fewer > 0 and fewer * 3 >= left + fewer { return Decline { since, fewer } }
   }
 
   none
+}
+
+// Returns the tubers that each family had in `since` under names that it keeps apart, and has left
+// out this season.
+fn left_out_tubers(variety: Variety, since: Int, season: Year) -> Map<Text, Int> {
+  var left_out = Map<Text, Int>()
+  for _, own in variety.by_name {
+    unknown = uncounted(own, season)
+    for family, tubers in follow_gifts(own, since, season) {
+      if unknown.has(family) and keeps_apart(variety.records, family) {
+        left_out.get_or_insert(family, 0) += tubers
+      }
+    }
+  }
+
+  left_out
 }
 
 // The families that may have had some at that year's harvest, and didn't say.

@@ -1,9 +1,9 @@
 import ./book { Gift }
 import ./diary { Count, Family, Season }
-import ./samples { gave, grew, homes }
+import ./samples { gave, grew, homes, puka }
 
 fn state(harvests: [Harvest], gifts: [Gift] = []) -> State {
-  survey(Records { harvests, gifts }, homes(), 2022).state
+  survey(puka(Records { harvests, gifts }), homes(), 2022).state
 }
 
 // Quispe and Mamani live in different valleys, and each has this many in 2022.

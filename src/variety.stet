@@ -1,7 +1,11 @@
 // A variety is a set of local names that growers have joined, with the records of them all.
 import ./book { Book, Join, Records }
 
-pub data Variety { names: List<Text>, records: Records }
+pub data Variety {
+  names: List<Text>,
+  records: Records,             // Those of all the names together.
+  by_name: Map<Text, Records>,  // Those of each name by itself.
+}
 
 pub fn Variety.title(self) -> Text { @names.join(" = ") }
 
@@ -21,7 +25,7 @@ pub spec fn names_linked_to(book: Book, name: Text) -> [Text] {
 
 // The variety has just the names that confirmed joins link, and just their records.
 pub spec fn is_whole(book: Book, variety: Variety) -> Bool {
-  holds_records(book, variety.names, variety.records) and every name in variety.names {
+  holds_records(book, variety) and every name in variety.names {
     every other, _ in book.names { variety.names.has(other) == linked(book.joins, name, other) }
   }
 }
@@ -36,7 +40,7 @@ pub fn varieties(book: Book) -> List<Variety> {
       and every name in variety.names { variety.names == names_linked_to(book, name) }
   }
 
-  name_groups(book).map(names => Variety { names, records: gather(book, names) })
+  name_groups(book).map(names => gather(book, names))
 }
 
 // Returns the names of each variety.
@@ -100,8 +104,11 @@ fn label_names(book: Book) -> Map<Text, Text> {
   labels
 }
 
-spec fn holds_records(book: Book, names: [Text], records: Records) -> Bool {
-  names.all(name => book.names.has(name))
+spec fn holds_records(book: Book, variety: Variety) -> Bool {
+  names = variety.names
+  records = variety.records
+  names.all(name => book.names.has(name) and variety.by_name.has(name))
+    and every name, own in variety.by_name { names.has(name) and own == book.names[name] }
     and records.harvests == names.flat_map(name => book.names[name].harvests)
     and records.gifts == names.flat_map(name => book.names[name].gifts)
     and records.private_to == names.flat_map(name => book.names[name].private_to)
@@ -110,13 +117,15 @@ spec fn holds_records(book: Book, names: [Text], records: Records) -> Bool {
     }
 }
 
-fn gather(book: Book, names: [Text]) -> Records {
+fn gather(book: Book, names: [Text]) -> Variety {
   require names.all(name => book.names.has(name))
-  claim holds_records(book, names, result)
+  claim result.names == names and holds_records(book, result)
 
-  Records {
+  records = Records {
     harvests: names.flat_map(name => book.names[name].harvests),
     gifts: names.flat_map(name => book.names[name].gifts),
     private_to: names.flat_map(name => book.names[name].private_to),
   }
+
+  Variety { names, records, by_name: Map.of(names, name => (name, book.names[name])) }
 }
