@@ -400,6 +400,24 @@ test "an offer under one name isn't used if the other is private" with scenarios
   })
 }
 
+test "a family isn't asked for more under one name than it offered under it" with scenarios {
+  with_families(() => {
+    harvest(2022, """
+      Quispe,Puka,12,11,,
+      Quispe,Wila,100,10,,
+      Huaman,Wila,5,,,
+      Mamani,Ruki,0,,,
+      Yupanqui,Ruki,0,,,
+      """)
+    _ = papa("join Puka Wila --by Quispe --by Huaman")
+    expect papa("fair --csv").lines()[1..] == ["Quispe,Mamani,Wila,10", "Quispe,Yupanqui,Puka,6"]
+
+    _ = papa("gifts 2022 -", papa("fair --csv"))
+    _ = papa("split Puka Wila")
+    expect papa("fair").contains("0 gifts suggested")
+  })
+}
+
 test "the fair's sheet can be recorded as it is" with scenarios {
   with_families(() => {
     harvest(2022, "Quispe,\"=Ñawi, puka\",60,10,,\nMamani,Ruki,0,,,")
