@@ -1,7 +1,7 @@
 // Checks the fair against the diary, after generated histories.
 import json
 import ./book { Outcome }
-import ./diary { Diary, Family, Handover, Name, Report, Season, Step }
+import ./diary { Count, Diary, Family, Handover, Name, Report, Season, Step }
 import ./playing { play, take_step }
 
 fn sheet_gifts(book: Book, season: Season) -> List<Handover> {
@@ -31,6 +31,44 @@ test "the gifts respect every family's offers and privacy" (steps: List<Step>) {
     expect 1 <= gift.tubers <= 10
     expect diary.reports.any(each => {
       (each.year, each.family, each.name) == (season, gift.giver, gift.name) and each.offered > 0
+    })
+  }
+}
+
+// Quispe has these tubers under two joined names, and others could take them.
+fn with_two_names(puka: (Count, Count), wila: (Count, Count)) -> List<Step> {
+  [
+    :report(
+      Report { year: 2022, family: :quispe, name: :puka, kept: puka.0, offered: puka.1 },
+      true,
+    ),
+    :report(
+      Report { year: 2022, family: :quispe, name: :wila, kept: wila.0, offered: wila.1 },
+      true,
+    ),
+    :report(Report { year: 2020, family: :huaman, name: :puka, kept: 1 }, true),
+    :join(:puka, :wila),
+    :run_out(2022, :huaman, :puka),
+    :run_out(2022, :mamani, :wila),
+  ]
+}
+
+test "each row of a harvest can afford the gifts that are listed under its name" (
+  puka: (Count, Count),
+  wila: (Count, Count),
+  steps: List<Step>,
+) {
+  (book, diary) = play(with_two_names(puka, wila) + steps)
+  season = diary.season() else return
+  gifts = sheet_gifts(book, season)
+  for gift in gifts {
+    leaving = (gifts + diary.gifts)
+      .filter(each => each.year >= season and (each.giver, each.name) == (gift.giver, gift.name))
+      .sum(each => each.tubers)
+    expect diary.reports.any(row => {
+      (row.year, row.family, row.name) == (season, gift.giver, gift.name)
+        and leaving <= row.offered
+        and leaving * 2 <= row.tubers()
     })
   }
 }
