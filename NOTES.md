@@ -27,8 +27,8 @@
 - Once names are joined, a family's report under one of them is its report on the whole variety,
   unless it has ever listed two of them in one harvest. Then a name that it leaves out is unknown,
   and is neither a fall nor a loss, until it reports under that name again.
-- A family's offers under joined names add up. Its gift is listed under the name that it offered most
-  of, and so may be more than it offered under that name alone.
+- A gift is listed under the name that the family offered it under. The limits on a gift hold for that
+  name alone, and for all the joined names together.
 - Both families in a gift may have the variety until they report a later harvest. Until the next
   harvest is recorded, the gift also counts toward the receiver's tubers and valley.
 - A family whose tubers aren't known for both years adds nothing to a variety's fall.

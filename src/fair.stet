@@ -3,7 +3,9 @@
 import csv
 import ./book { Book, Year }
 import ./growing { Band, outcomes_by_band, tally, tips }
-import ./planning { Fair, Suggestion, asked_of, open_harvests, respects_givers, suggest }
+import ./planning {
+  Fair, Suggestion, asked_of, open_harvests, respects_each_name, respects_givers, suggest,
+}
 import ./survey { Risk, Survey, survey }
 import ./variety { Variety, is_whole, names_linked_to, varieties }
 
@@ -43,6 +45,9 @@ fn plan_fair(book: Book, season: Year) -> List<Plan> {
     is_whole(book, plan.variety) and respects_givers(plan.gifts, plan.variety.records, season)
   }
 
+  // That also holds under the one name that a gift is listed under.
+  claim every plan in result { respects_each_name(plan.gifts, plan.variety, season) }
+
   // The limit holds for the whole fair, and not only for each plan.
   claim every name, _ in book.names {
     every family: Text {
@@ -76,9 +81,7 @@ fn plan_fair(book: Book, season: Year) -> List<Plan> {
   var plans = blank_plans(book, season)
   spec blank = plans
   var fair = Fair { season, homes: book.families, reporters: book.reporters(season) }
-  for edit plan in plans {
-    plan.gifts = suggest(plan.variety.records, plan.survey, edit fair)
-  }
+  for edit plan in plans { plan.gifts = suggest(plan.variety, plan.survey, edit fair) }
 
   prove plans.size == blank.size
     and every i in 0..plans.size { plans[i].variety == blank[i].variety }
@@ -137,7 +140,7 @@ pub fn fair_list(book: Book, season: Year) -> Text {
   var left_out = List<Text>()
   for plan in plans {
     if not plan.gifts.is_empty() {
-      parts.push(plan_lines(book, season, plan).join("\n  "))
+      parts.push(plan_lines(book, plan).join("\n  "))
     } else if plan.survey.stock.any(
       (family, _) => not plan.variety.records.private_to.has(family)
     ) {
@@ -158,8 +161,7 @@ pub fn fair_sheet(book: Book, season: Year) -> Text {
   writer.write_row(["from", "to", "variety", "tubers"])
   for plan in plan_fair(book, season) {
     for gift in plan.gifts {
-      name = offered_as(book, season, plan.variety, gift.giver)
-      writer.write_row([gift.giver, gift.receiver, name, "{gift.tubers}"])
+      writer.write_row([gift.giver, gift.receiver, gift.name, "{gift.tubers}"])
     }
   }
 
@@ -167,7 +169,7 @@ pub fn fair_sheet(book: Book, season: Year) -> Text {
   "\u{feff}{writer.take_text().trim_suffix("\n")}"
 }
 
-fn plan_lines(book: Book, season: Year, plan: Plan) -> List<Text> {
+fn plan_lines(book: Book, plan: Plan) -> List<Text> {
   // Neither tips nor results are taken from a family that keeps the variety private.
   spec private_to = plan.variety.records.private_to
   claim before tips(shown) {
@@ -186,8 +188,7 @@ fn plan_lines(book: Book, season: Year, plan: Plan) -> List<Text> {
     giver = "{gift.giver} ({book.families[gift.giver].valley})"
     home = book.families[gift.receiver]
     receiver = "{gift.receiver} ({home.valley}, {home.altitude} m)"
-    name = offered_as(book, season, plan.variety, gift.giver)
-    lines.push("{giver} gives {gift.tubers} {name} to {receiver}")
+    lines.push("{giver} gives {gift.tubers} {gift.name} to {receiver}")
 
     band = Band.of(home.altitude)
     results = if outcomes.get(band) is some(known) { tally(known) } else { "none yet" }
@@ -223,14 +224,6 @@ fn open_names(book: Book, variety: Variety) -> List<Text> {
       records.harvests.map(harvest => harvest.family) + records.gifts.map(gift => gift.receiver)
     users.any(family => not variety.records.private_to.has(family))
   })
-}
-
-// The name by which the giver knows the variety.
-fn offered_as(book: Book, season: Year, variety: Variety, giver: Str) -> Text {
-  claim variety.names.has(result)
-
-  variety.names.max_by(name => book.harvest(name, season, giver)?.offered else 0)
-    else panic("a variety has a name")
 }
 
 // With at most one plan for a variety, what holds of that plan holds of the whole fair.

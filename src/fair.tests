@@ -73,16 +73,34 @@ test "each row of a harvest can afford the gifts that are listed under its name"
   }
 }
 
+// After these gifts, the family could give one more tuber of the variety, under one of its names.
+fn can_spare(diary: Diary, family: Family, name: Name, planned: [Handover]) -> Bool {
+  season = diary.season() else panic("there's no harvest")
+  leaving = (diary.gifts + planned).filter(
+    gift => gift.year >= season and gift.giver == family and diary.same(gift.name, name)
+  )
+  (offered, counted, _, _) = diary.accounts(family, name)
+  in_all = leaving.sum(gift => gift.tubers) + 1
+  in_all <= offered and in_all * 2 <= counted and diary.reports.any(row => {
+    by_name = leaving.filter(gift => gift.name == row.name).sum(gift => gift.tubers) + 1
+    (row.year, row.family) == (season, family)
+      and diary.same(row.name, name)
+      and by_name <= row.offered
+      and by_name * 2 <= row.tubers()
+  })
+}
+
 test "a variety in one valley is sent to another whenever it can be" (steps: List<Step>) {
   (book, diary) = play(steps)
   season = diary.season() else return
   for name in Name.all {
     var valleys = Set<Text>(), has_giver = false
     for family in Family.all {
-      (offered, counted, given, received) = diary.accounts(family, name)
+      (_, counted, given, received) = diary.accounts(family, name)
       if counted + received > given { valleys.add(diary.valley(family)) }
-      can_spare = given < offered and (given + 1) * 2 <= counted
-      if can_spare and not diary.is_private(family, name) { has_giver = true }
+      if can_spare(diary, family, name, []) and not diary.is_private(family, name) {
+        has_giver = true
+      }
     }
 
     has_receiver = diary.reports.any(each => {
@@ -109,9 +127,11 @@ fn expected_reasons(diary: Diary, name: Name) -> List<Text> {
 }
 
 test "a variety at risk gets its two gifts, unless nobody can give or take one" (
+  rows: ((Count, Count), (Count, Count))?,
   steps: List<Step>,
 ) {
-  (book, diary) = play(steps)
+  start = if rows is some((puka, wila)) { with_two_names(puka, wila) } else { [] }
+  (book, diary) = play(start + steps)
   season = diary.season() else return
   for name in diary.varieties().filter(each => not expected_reasons(diary, each).is_empty()) {
     gifts = sheet_gifts(book, season).filter(gift => diary.same(gift.name, name))
@@ -121,12 +141,7 @@ test "a variety at risk gets its two gifts, unless nobody can give or take one" 
     expect Set.of(gifts.map(gift => gift.receiver)).size == gifts.size
 
     open = Family.all.filter(family => not diary.is_private(family, name))
-    has_giver = open.any(family => {
-      (offered, counted, given, _) = diary.accounts(family, name)
-      leaving = given + gifts.filter(gift => gift.giver == family).sum(gift => gift.tubers)
-      leaving < offered and (leaving + 1) * 2 <= counted
-    })
-
+    has_giver = open.any(family => can_spare(diary, family, name, gifts))
     has_receiver = open.any(family => {
       diary.has_reported(family)
         and not diary.may_have(family, name)

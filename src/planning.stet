@@ -2,11 +2,13 @@
 import ./book { Harvest, Home, Records, Year }
 import ./growing { Band, outcomes_by_band, prospect }
 import ./survey { Survey }
+import ./variety { Variety }
 
 const handful = 10          // The most tubers in one gift.
 const gifts_per_season = 2  // Two, since a new planting may fail.
 
-pub data Suggestion { giver: Text, receiver: Text, tubers: Int }
+// `name` is the one that the giver offered these tubers under.
+pub data Suggestion { giver: Text, receiver: Text, name: Text, tubers: Int }
 
 // What the plans for all the varieties have in common.
 pub data Fair {
@@ -20,60 +22,105 @@ pub spec fn asked_of(gifts: [Suggestion], family: Text) -> Int {
   gifts.sum(gift => if gift.giver == family { gift.tubers } else { 0 })
 }
 
+spec fn asked_under(gifts: [Suggestion], family: Text, name: Text) -> Int {
+  gifts.sum(gift => if gift.giver == family and gift.name == name { gift.tubers } else { 0 })
+}
+
+// With what it has given already, that's within the family's offer and leaves it half its count.
+spec fn can_give(records: Records, season: Year, family: Text, asked: Int) -> Bool {
+  report = records.harvests.filter(each => each.family == family and each.year == season)
+  given = records.gifts.filter(each => each.giver == family and each.year >= season)
+  leaving = asked + given.sum(each => each.tubers)
+  leaving <= report.sum(each => each.offered) and leaving * 2 <= report.sum(each => each.tubers)
+}
+
 // What a plan for one variety promises to each family that it asks.
 pub spec fn respects_givers(gifts: [Suggestion], records: Records, season: Year) -> Bool {
   every gift in gifts {
-    report = records.harvests.filter(each => each.family == gift.giver and each.year == season)
-    given = records.gifts.filter(each => each.giver == gift.giver and each.year >= season)
-    leaving = asked_of(gifts, gift.giver) + given.sum(each => each.tubers)
-
     gift.tubers > 0
       and not records.private_to.has(gift.giver)
-      and leaving <= report.sum(each => each.offered)
-      and leaving * 2 <= report.sum(each => each.tubers)  // It keeps at least half.
+      and can_give(records, season, gift.giver, asked_of(gifts, gift.giver))
   }
 }
 
-pub fn suggest(records: Records, found: Survey, edit fair: Fair) -> List<Suggestion> {
-  claim respects_givers(result, records, fair.season)
+// The limits hold for each name by itself, so they still do if the names are split after the fair.
+pub spec fn respects_each_name(gifts: [Suggestion], variety: Variety, season: Year) -> Bool {
+  every gift in gifts {
+    variety.by_name.get(gift.name) is some(own)
+      and can_give(own, season, gift.giver, asked_under(gifts, gift.giver, gift.name))
+  }
+}
+
+pub fn suggest(variety: Variety, found: Survey, edit fair: Fair) -> List<Suggestion> {
+  claim respects_givers(result, variety.records, fair.season)
+  claim respects_each_name(result, variety, fair.season)
   claim identical(fair, Fair { ..old fair, received: fair.received })
 
   // A family that didn't report, or that keeps this variety private, isn't given any either.
   claim every gift in result {
-    fair.reporters.has(gift.receiver) and not records.private_to.has(gift.receiver)
+    fair.reporters.has(gift.receiver) and not variety.records.private_to.has(gift.receiver)
   }
 
-  givers = records.harvests
-    .filter(harvest => harvest.year == fair.season and harvest.offered > 0)
-    .map(harvest => harvest.family)
-    .sorted()
+  records = variety.records
+  offers = find_offers(variety, fair.season)
   recorded = records.gifts.count(gift => gift.year >= fair.season)
   wanted = max(gifts_per_season - recorded, if found.valleys.size == 1 { 1 } else { 0 })
 
   var gifts = List<Suggestion>()
   while gifts.size < wanted {
     invariant respects_givers(gifts, records, fair.season)
+    invariant respects_each_name(gifts, variety, fair.season)
 
-    giver = givers.max_by(family => spare(records, fair.season, gifts, family)) else break
-    tubers = min(spare(records, fair.season, gifts, giver), handful)
+    offer = offers.max_by(each => left_of(each, variety, fair.season, gifts)) else break
+    tubers = min(left_of(offer, variety, fair.season, gifts), handful)
     if tubers <= 0 { break }
-    receiver = choose_receiver(records, found, fair, gifts, giver) else break
+    receiver = choose_receiver(records, found, fair, gifts, offer.family) else break
     fair.received.increment(receiver)
-    gifts.push(Suggestion { giver, receiver, tubers })
+    gifts.push(Suggestion { giver: offer.family, receiver, name: offer.name, tubers })
   }
 
   gifts
 }
 
-// How many more tubers the family can be asked for. It's negative if it has given extra.
-fn spare(records: Records, season: Year, planned: [Suggestion], family: Str) -> Int {
-  if records.private_to.has(family) { return 0 }
+data Offer { family: Text, name: Text }
+
+fn find_offers(variety: Variety, season: Year) -> List<Offer> {
+  var offers = List<Offer>()
+  for name, own in variety.by_name {
+    for harvest in own.harvests {
+      if harvest.year == season and harvest.offered > 0 {
+        offers.push(Offer { family: harvest.family, name })
+      }
+    }
+  }
+
+  offers.sorted_by(offer => offer.family[..])
+}
+
+// How many more tubers the family can be asked for under that name. They have to be spared both
+// from the name's own tubers and from the whole variety's.
+fn left_of(offer: Offer, variety: Variety, season: Year, planned: [Suggestion]) -> Int {
+  Offer { family, name } = offer
+  if variety.records.private_to.has(family) { return 0 }
+  asked = planned.sum(gift => if gift.giver == family { gift.tubers } else { 0 })
+  asked_by_name =
+    planned.sum(gift => if gift.giver == family and gift.name == name { gift.tubers } else { 0 })
+  min(
+    spare(variety.records, season, family) - asked,
+    spare(variety.by_name[name], season, family) - asked_by_name,
+  )
+}
+
+// How many tubers the family can still give this season. It's negative if it has given extra.
+fn spare(records: Records, season: Year, family: Str) -> Int {
+  claim every asked: Int {
+    can_give(records, season, family, asked) == (asked <= result)
+  }
+
   report = records.harvests.filter(each => each.family == family and each.year == season)
   given = records.gifts.filter(each => each.giver == family and each.year >= season)
   limit = min(report.sum(each => each.offered), report.sum(each => each.tubers) / 2)
-  limit
-    - given.sum(each => each.tubers)
-    - planned.sum(gift => if gift.giver == family { gift.tubers } else { 0 })
+  limit - given.sum(each => each.tubers)
 }
 
 // Prefers a valley that lacks the variety, then a promising altitude, and then a family that's down

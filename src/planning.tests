@@ -7,7 +7,7 @@ fn new_fair() -> Fair {
 }
 
 fn plan_at(edit fair: Fair, records: Records) -> Text {
-  suggest(records, survey(puka(records), homes(), 2022), edit fair)
+  suggest(puka(records), survey(puka(records), homes(), 2022), edit fair)
     .map(gift => "{gift.giver} to {gift.receiver} {gift.tubers}")
     .join(", ")
 }
