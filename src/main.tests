@@ -260,6 +260,23 @@ test "a sheet of gifts with a mistake is refused whole" with scenarios {
   })
 }
 
+test "a name that looks the same is as private, however it was typed" with scenarios {
+  lookalike = each("Q′ello", "Q＇ello", "Q'ello\u{200b}", "Q'e\u{ad}llo")
+  with_families(() => {
+    harvest(2021, "Quispe,Q'ello,40,private,,")
+    harvest(2022, "Quispe,{lookalike},40,10,,\nMamani,Ruki,0,,,")
+    expect papa("fair") == "Seed fair after the 2022 harvest: 0 gifts suggested."
+  })
+}
+
+test "a character that can't be seen doesn't make a second valley" with scenarios {
+  with_families(() => {
+    _ = papa("families -", "family,valley,altitude\nHuaman,Lares\u{200b},3800")
+    harvest(2022, "Quispe,Puka,40,,,\nHuaman,Puka,40,,,")
+    expect papa("status").contains("known only in Lares")
+  })
+}
+
 test "a variety stays private, under all its names, until the family shares it" with scenarios {
   with_families(() => {
     harvest(2021, "Quispe,Puka,40,Private,,\nMamani,Wila,50,,,")
