@@ -38,6 +38,21 @@ test "case, spaces and the kind of apostrophe don't make a new name" {
   expect spellings.adopt("imilla n\u{303}awi") == "Imilla Ñawi"
 }
 
+test "no character that's unseen, or is drawn as an apostrophe, makes a new name" {
+  spellings = Spellings(["Q'ello Ñawi"])
+  for code in 0..0xf0000 {
+    c = Char.of(u32(code)) else continue
+    if unicode.is_default_ignorable(c) {
+      expect spellings.find("{c} Q'e{c}llo {c} N{c}\u{303}awi{c}") == "Q'ello Ñawi"
+    }
+  }
+
+  // Quotation marks, accents by themselves, modifier letters, the prime, the saltillo and others.
+  for c in "‘’‛´`ˊ\u{02cb}ʹʻʼʽʾʿˈ′\u{2035}ꞌꞋ＇".chars {
+    expect spellings.find("Q{c}ello Ñawi") == "Q'ello Ñawi"
+  }
+}
+
 test "names that only look alike stay apart" {
   var spellings = Spellings(["Q'ello Runtu", "Imilla Ñawi"])
   for name in ["Qello Runtu", "Imilla Nawi", "Q'ello"] { expect spellings.adopt(name) == name }
