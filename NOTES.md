@@ -20,8 +20,9 @@
    a power cut. A command changes only the records that it names.
 
 ## Other rules
-- Case, spacing and the kind of apostrophe don't tell two names apart. Accents and a missing
-  apostrophe do. The first spelling that was recorded is the one that's shown.
+- Case, spacing, unseen characters and the kind of apostrophe don't tell two names apart. Accents and
+  a missing apostrophe do. The first spelling that was recorded is the one that's shown. Two
+  spellings that a book already has stay apart until they're joined.
 - A family's last word stands. One that reported 0 tubers no longer has that variety, even if it's
   silent later. One that had some and never reports again stays unknown for good.
 - Once names are joined, a family's report under one of them is its report on the whole variety,

@@ -61,6 +61,7 @@ test "a sheet with a mistake is refused whole" with scenarios {
     start = "family,valley,altitude\nCcori,Lares,3600\n"
     expect refused("families -", "{start}CCORI,Pisac,3500") == "row 3: Ccori is listed twice"
     expect refused("families -", "{start}Apaza, ,3500") == "row 3: valley is blank"
+    expect refused("families -", "{start}Apaza,\u{200b},3500") == "row 3: valley is blank"
     expect refused("families -", "{start}Apaza,Pisac,3.500")
       == `row 3: altitude must be a whole number from 0 to 7000, not "3.500"`
     expect refused("families -", "{start}Apaza,Pisac")

@@ -13,7 +13,7 @@ pub fn Row.text(self, column: Str) -> Str {
 }
 
 pub fn Row.name(self, column: Str) -> Str {
-  if @text(column).is_empty() { fail refusal("{column} is blank") }
+  if spelling.is_blank(@text(column)) { fail refusal("{column} is blank") }
   @text(column)
 }
 

@@ -13,24 +13,40 @@ pub fn tidy(typed: Str) -> Text {
   text
 }
 
+const apostrophes = "'‘’‛´`ˊ\u{02cb}ʹʻʼʽʾʿˈ′\u{2035}ꞌꞋ＇"
+
 // Accents and apostrophes tell Quechua and Aymara words apart, so they count. Which of the
-// apostrophes a keyboard or a spreadsheet chose doesn't.
+// apostrophes a keyboard or a spreadsheet chose doesn't, and nor does what can't be seen.
 fn key(name: Str) -> Text {
-  var text = unicode.name_key(unicode.words(name).join(" "))
-  for apostrophe in ["’", "‘", "ʼ", "´", "`"] { text = text.replace(apostrophe, "'") }
-  text
+  var visible = ""
+  for c in name.chars {
+    if unicode.is_default_ignorable(c) { continue }
+    visible.push_char(if apostrophes.chars.has(c) { '\'' } else { c })
+  }
+
+  unicode.name_key(unicode.words(visible).join(" "))
 }
 
-pub type Spellings { by_key: Map<Text, Text> }
+pub fn is_blank(typed: Str) -> Bool { key(typed).is_empty() }
+
+// An older book may have two spellings with one key. Each is still found if it's typed exactly, so
+// that the secretary can join them or forget one.
+pub type Spellings { exact: Set<Text>, by_key: Map<Text, Text> }
 
 pub fn Spellings.new(known: [Text]) -> Spellings {
-  Spellings { by_key: Map.of(known, name => (key(name), name)) }
+  // Of two with one key, the first that was recorded is kept.
+  by_key = Map.of(known.reversed(), name => (key(name), name))
+  Spellings { exact: Set.of(known), by_key }
 }
 
-pub fn Spellings.find(self, typed: Str) -> Text? { copy try @by_key.get(key(typed)) }
+pub fn Spellings.find(self, typed: Str) -> Text? {
+  if @exact.has(typed) { typed } else { copy try @by_key.get(key(typed)) }
+}
 
 // Returns the known spelling of a name. A new name becomes known as it was typed.
-pub fn Spellings.adopt(edit self, typed: Str) -> Text { @by_key.get_or_insert(key(typed), typed) }
+pub fn Spellings.adopt(edit self, typed: Str) -> Text {
+  if @exact.has(typed) { typed } else { @by_key.get_or_insert(key(typed), typed) }
+}
 
 test "case, spaces and the kind of apostrophe don't make a new name" {
   var spellings = Spellings(["Q'ello Runtu", "Imilla Ñawi"])
@@ -51,6 +67,15 @@ test "no character that's unseen, or is drawn as an apostrophe, makes a new name
   for c in "‘’‛´`ˊ\u{02cb}ʹʻʼʽʾʿˈ′\u{2035}ꞌꞋ＇".chars {
     expect spellings.find("Q{c}ello Ñawi") == "Q'ello Ñawi"
   }
+}
+
+test "both of two spellings that an older book has can still be named" {
+  var spellings = Spellings(["Q'ello", "Q′ello"])
+  for name in ["Q'ello", "Q′ello"] {
+    expect spellings.find(name) == name and spellings.adopt(name) == name
+  }
+
+  expect spellings.find("q’ello") == "Q'ello"
 }
 
 test "names that only look alike stay apart" {
