@@ -296,6 +296,16 @@ test "a variety stays private, under all its names, until the family shares it" 
   })
 }
 
+test "an old sheet that makes a variety private again says which offer it stops" with scenarios {
+  with_families(() => {
+    harvest(2021, "Quispe,Puka,40,private,,")
+    _ = papa("share Quispe Puka")
+    harvest(2022, "Quispe,Puka,40,10,,")
+    expect papa("harvest 2021 -", "{harvest_columns}\nQuispe,Puka,40,private,,\nHuaman,Puka,5,,,")
+      == "Recorded 2 rows for 2021.\nQuispe keeps Puka private, so its offer waits for `papa share`."
+  })
+}
+
 test "`private` in a sheet covers all of a variety's names, even after a split" with scenarios {
   with_families(() => {
     harvest(2022, "Quispe,Wila,40,10,,\nHuaman,Puka,40,,,\nMamani,Ruki,0,,,")
