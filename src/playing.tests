@@ -131,3 +131,22 @@ test "after each step, the book holds just what the diary does" (steps: List<Ste
 
   expect_same_records(json.decode_saved<Book>(json.encode(book)), diary)
 }
+
+test "a harvest sheet of any year tells of just the offers that the fair will ignore" (
+  steps: List<Step>,
+  row: Report,
+) {
+  var (book, diary) = play(steps)
+  if not diary.note(:report_private(row)) { return }
+  message = report(edit book, Report { ..row, offered: 0 }, "private", true)
+  ignored = diary.reports
+    .filter(each => diary.season() == each.year and each.offered > 0)
+    .filter(each => diary.is_private(each.family, each.name))
+    .map(each => {
+      title = diary.names_of(each.name).map(name => name.name).join(" = ")
+      "{each.family.text} keeps {title} private, so its offer waits for `papa share`."
+    })
+
+  notes = message.lines().filter(line => line.contains("private")).map(line => copy line)
+  expect notes.sorted() == ignored.sorted()
+}
