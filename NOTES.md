@@ -36,6 +36,7 @@
 - Seed that was given away isn't a fall, unless the family that took it has lost it. Gifts made since
   the latest harvest don't change a fall.
 - Offers last one season. An offer doesn't end privacy, and `harvest` says when one is being ignored.
+- A sheet that says `private` makes the variety private whenever it's recorded, even after a `share`.
 - `papa private`, and `private` in a sheet, cover all the names that the variety has then, even after
   a split. A name that's joined to it later is private for as long as it's joined.
 - Private tubers count toward a variety's safety.

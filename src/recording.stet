@@ -84,7 +84,7 @@ pub fn record_harvest(edit book: Book, year: Year, file: [u8], is_correction: Bo
 
   keep_private(edit book, private_to)
   summary: List<Text> = ["Recorded {seen.size.with_noun("row", "rows")} for {year}."]
-  (summary + new_name_notes(book, known_names) + private_offer_notes(book, year)).join("\n")
+  (summary + new_name_notes(book, known_names) + private_offer_notes(book)).join("\n")
 }
 
 fn says_private(row: Row) -> Bool { row.text("offered").equals_no_case_ascii("private") }
@@ -198,12 +198,14 @@ fn new_name_notes(book: Book, known_names: [Text]) -> List<Text> {
 }
 
 // An offer doesn't end privacy, since it may be a slip, or be made under another of the names.
-fn private_offer_notes(book: Book, year: Year) -> List<Text> {
+// Only the latest harvest's offers count, but any year's sheet can make one of them private.
+fn private_offer_notes(book: Book) -> List<Text> {
+  season = book.season() else return []
   varieties(book).flat_map(variety => {
     records = variety.records
     records.harvests
       .filter(
-        each => each.year == year and each.offered > 0 and records.private_to.has(each.family)
+        each => each.year == season and each.offered > 0 and records.private_to.has(each.family)
       )
       .map(
         each => "{each.family} keeps {variety.title()} private, so its offer waits for `papa share`."
