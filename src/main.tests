@@ -488,6 +488,19 @@ test "a damaged book is never written over" with scenarios {
   })
 }
 
+test "a book that was wrongly edited by hand is refused" with scenarios {
+  with_families(() => {
+    harvest(2022, "Quispe,Puka,50,10,,\nHuaman,Puka,9,private,,")
+    saved = read_file("potatoes.json") else panic("it was just saved")
+    row = `{"year":2022,"family":"Quispe","tubers":50,"offered":10,"altitude":3900}`
+    write_file("potatoes.json", saved.replace(row, "{row},{row}"))
+    expect refused("fair") == "the book can't be read: Quispe's Puka of 2022 is there twice"
+
+    write_file("potatoes.json", saved.replace(`["Huaman"]`, `["Waman"]`))
+    expect refused("fair") == "the book can't be read: Puka is private to Waman, who isn't a member"
+  })
+}
+
 test "--book chooses another file" with scenarios {
   with_families(() => {
     expect papa("--book other.json families -", "family,valley,altitude\nCcori,Lares,3600")
