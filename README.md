@@ -113,6 +113,6 @@ Only tested by examples:
   ones.
 - Size: test/large.sh runs 400 families and 3,000 names over 10 harvests.
 
-Checked whenever the book is read: that harvests and gifts name only members, that no offer is above
-its count, and that each join has two families' word. A row that's copied in the file by hand isn't
-noticed, and counts twice.
+Checked whenever the book is read: that harvests, gifts and wishes for privacy name only members,
+that no harvest or gift is there twice, that no offer is above its count, and that each join has two
+families' word.
