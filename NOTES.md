@@ -7,7 +7,19 @@
   The fair's list doesn't show a family's private variety, or its tips and results for it. The
   secretary's own reports do.
 - **When is a variety dwindling?** The spec gives no figures. Those in README.md are our guesses, and
-  growers should look them over.
+  growers should look them over. For now, one tuber in a second valley is enough to call a variety
+  secure, even if it's private.
+- **Should moving a family take `--correct`?** It doesn't. So a second family called Quispe, on a later
+  sheet, silently moves the first to its valley, and a variety there can look secure. Until that's
+  decided, give each family a name of its own.
+- **Should a split bring back privacy that `share` ended?** It doesn't. If a family shares one name
+  while a mistaken join is in force, the other stays shared after the split, and its tips are printed.
+- **Should an old sheet's `private` outweigh a later `share`?** It does, as the safer reading, and
+  `harvest` says which offer that stops.
+- **Should gifts be refused for a year with no harvest?** Only later years are. A sheet that's recorded
+  for 2016 in place of 2026 is accepted, and its givers are asked again.
+- **Is "near the giver's altitude" its home's, or its plot's?** The program uses the home's, even if
+  the variety was grown on a plot far above or below it.
 
 ## Rules that must always hold
 1. No family is asked for more tubers than it offered, counting what it has already given.
@@ -36,11 +48,11 @@
 - Seed that was given away isn't a fall, unless the family that took it has lost it. Gifts made since
   the latest harvest don't change a fall.
 - Offers last one season. An offer doesn't end privacy, and `harvest` says when one is being ignored.
-- A sheet that says `private` makes the variety private whenever it's recorded, even after a `share`.
 - `papa private`, and `private` in a sheet, cover all the names that the variety has then, even after
   a split. A name that's joined to it later is private for as long as it's joined.
 - Private tubers count toward a variety's safety.
-- A variety that's still in one valley after its two gifts is suggested for one more.
+- A variety that's still in one valley after its two gifts is suggested for one more at a time, even
+  if the only families that could take it live in that valley.
 - The fair's list starts with the variety that has the fewest tubers, and a tie goes by the names
   that are shown.
 - The fair's list has at most three tips for a variety, the givers' first, and then the newest.

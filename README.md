@@ -72,7 +72,7 @@ to an altitude where it has done well, or else one near the giver's.
 Proved, for any records:
 - **Offers.** Over the whole fair, the gifts of a variety that are asked of a family, added to those
   it has already made, are never more than it offered at the latest harvest, or than half of what it
-  counted. Joined names count together.
+  counted. That holds for joined names together, and for the one name that a gift is listed under.
 - **Each variety once.** Every name is in exactly one variety. Each variety that's found at risk is
   planned exactly once, and no other is. Which risks it has is only tested.
 - **Privacy at the fair.** No gift is planned from or to a family that keeps the variety private,
@@ -89,7 +89,8 @@ Proved, for any records:
 - **Joins.** Only `join` records one, and only when two different families confirm it, a grower of
   each name. Two names count as one variety just when a chain of recorded joins links them.
 - **Losses.** A variety is found lost just when every family that counted, gave or received it has
-  reported none in a later year. So a family's silence never makes it lost.
+  reported none in a later year. A family that has listed two joined names in one harvest has to
+  report none under each name that it had. So a family's silence never makes a variety lost.
 
 The proofs are about the book in memory and the plans that are made from it. They stop short of
 reading a sheet, matching a spelling, the file and the printed text. They also don't say that a good
@@ -99,8 +100,10 @@ Only tested, by examples and by generated histories that are compared with a pla
 (src/diary.tests). Those have four families, three names and three years, and every command that
 writes:
 - That a sheet's rows are recorded as written, `private` among them, that `--correct` changes only
-  the rows in the sheet, that a harvest keeps its altitude, and that good commands are accepted.
-- The figures and risks in `status`, and that the book reads back as it was written.
+  the rows in the sheet, that a harvest keeps its altitude and its tip, that `harvest` tells of
+  ignored offers, and that good commands are accepted.
+- The figures and risks in `status`, and that the book reads back as it was written. Other generated
+  records check that neither gifts nor missing rows make a steady variety dwindle.
 - That the fair's sheet keeps the rules above, that the printed list has the same gifts and the
   right names, tips and results, and that a gift is suggested when one is possible.
 - That neither of those changes with a private family's offers, tips or results, or with the
