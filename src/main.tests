@@ -146,6 +146,20 @@ test "a harvest with a mistake is refused whole" with scenarios {
   })
 }
 
+const line_break = "a cell has a line break in it, or a quote that isn't closed on its line"
+
+test "a stray quote can't make the rows after it part of a tip" with scenarios {
+  with_families(() => {
+    sheet = """
+      {harvest_columns}
+      Quispe,Puka,40,10,good,"Hill it twice
+      Mamani,Wila,40,private,good,Secret spot
+      Condori,Yana,20,5,,Plant 4"
+      """
+    expect refused("harvest 2026 -", sheet) == "row 2: {line_break}"
+  })
+}
+
 test "status lists the varieties that need care, and who didn't report" with scenarios {
   with_families(() => {
     expect refused("status") == "no harvest is recorded yet"
