@@ -52,6 +52,9 @@ or the word `private`. `fared` is blank, `good`, `fair`, `poor`, `frost`, `hail`
 `disease` or `pests`. **When a family has run out of a variety, record a row with 0 tubers.** A row
 that's left out means "unknown".
 
+**A cell can't have a line break in it,** even a tip. Such a sheet is refused, with the row where that
+cell begins, since a stray quote that swallows the next rows looks just the same.
+
 A sheet with a mistake is refused whole. Rows can be added later, but changing a harvest or a gift
 takes `--correct`. The exit code is 1 for a refusal, and 2 for a wrong command line or a file that
 can't be read or written.
@@ -108,6 +111,9 @@ writes:
   right names, tips and results, and that a gift is suggested when one is possible.
 - That neither of those changes with a private family's offers, tips or results, or with the
   spelling of a private name. Its count of tubers does affect them.
+
+Only tested, by generated sheets: that each line is read as one row, and that a line break in any
+cell, or a quote that's left open, is refused at its own row.
 
 Only tested by examples:
 - Other spellings, malformed sheets, the command line, the `variety` report, and choosing a receiver

@@ -160,6 +160,20 @@ test "a stray quote can't make the rows after it part of a tip" with scenarios {
   })
 }
 
+test "every kind of sheet is refused for a line break, but not for other quotes" with scenarios {
+  with_families(() => {
+    harvest(2022, "Quispe,Puka,40,10,,\"Plant 4\"\" deep, and hill it.\"")
+    expect refused("families -", "family;valley;altitude\r\n\r\nCcori;\"Upper\nLares\";3600")
+      == "row 3: {line_break}"
+    expect refused("families -", "family\t\"valley\taltitude\nCcori\tLares\t3600")
+      == "row 1: {line_break}"
+    expect refused("gifts 2022 -", "from,to,variety,tubers\nQuispe,Mamani,\"Puka\n\",5")
+      == "row 2: {line_break}"
+    expect refused("harvest 2022 -", "{harvest_columns}\nHuaman,Puka,9,,,Plant 4\"")
+      .starts_with("an unquoted cell contains a quote, on line 2")
+  })
+}
+
 test "status lists the varieties that need care, and who didn't report" with scenarios {
   with_families(() => {
     expect refused("status") == "no harvest is recorded yet"

@@ -35,8 +35,10 @@ pub fn Row.optional_number(self, column: Str, most: Int) -> Int? {
 // beside that row.
 pub fn each_row(file: [u8], required: [Str], optional: [Str], handle: fn(Row) fails Refusal) {
   text = file.utf8() else fail refusal("the sheet isn't UTF-8. Save it as \"CSV UTF-8\"")
+  separator = csv.guess_separator(text)
+  check_line_breaks(text, separator)
   {
-    var reader = csv.named_reader(text, csv.guess_separator(text))
+    var reader = csv.named_reader(text, separator)
     reader.rename_columns(name => name.trim().lower_ascii())
     check_columns(reader.names, required, optional)
     while reader.next() {
@@ -50,6 +52,30 @@ pub fn each_row(file: [u8], required: [Str], optional: [Str], handle: fn(Row) fa
   } catch csv.ParseError(e) {
     fail refusal("{e}")
   }
+}
+
+// CSV lets a quoted cell run over several lines, so a stray quote would swallow the rows after it,
+// private ones too. Up to the first such cell, a line's number is also its row's.
+fn check_line_breaks(text: Str, separator: csv.Separator) {
+  // A stray quote in the header can hide the separator that was meant.
+  separators = Set.of([separator, csv.guess_separator(text.replace("\"", ""))])
+  for at, line in text.lines() {
+    if separators.any(each => has_broken_cell(line, each)) {
+      fail refusal(
+        "row {at + 1}: a cell has a line break in it, or a quote that isn't closed on its line"
+      )
+    }
+  }
+}
+
+// Any other mistake in the line is left for the sheet's reader to report.
+fn has_broken_cell(line: Str, separator: csv.Separator) -> Bool {
+  rows = csv.rows(line, separator) catch e { return e.kind is :unclosed_quote }
+  rows.any(cells => cells.any(cell => cell.chars.any(is_line_break)))
+}
+
+fn is_line_break(c: Char) -> Bool {
+  c is '\n' | '\r' | '\u{b}' | '\u{c}' | '\u{85}' | '\u{2028}' | '\u{2029}'
 }
 
 // An unknown column is refused, since skipping one such as "private" would ignore a family's wish.

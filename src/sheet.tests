@@ -1,5 +1,4 @@
 // Checks generated sheets against what the secretary sees in them: one row on each line.
-import ./refusal { Refusal }
 
 table Mark  | text: Str {
   comma     | ","
