@@ -59,7 +59,7 @@ pub type Step =
   | join(Name, Name)  // Every member confirms it.
   | split(Name, Name)
   | set_private(Family, Name, Bool)
-  | move(Family, Place)  // This also brings back a family that was forgotten.
+  | move(Family, Place, is_correction: Bool)  // This also brings back a family that was forgotten.
   | forget_row(year: Season, family: Family, name: Name)
   | forget_family(Family)
 
@@ -103,7 +103,10 @@ pub fn Diary.note(edit self, step: Step) -> Bool {
       if not (@homes.has(family) and @names.has(name)) { return false }
       @note_private(family, name, is_private)
     }
-    :move(family, place) => @homes[family] = place
+    :move(family, place, is_correction) => {
+      if not is_correction and @homes.get(family) is some(home) and home != place { return false }
+      @homes[family] = place
+    }
     :forget_row(year, family, name) => {
       if not @reports.any(each => each.is_about(year, family, name)) { return false }
       @reports.retain(each => not each.is_about(year, family, name))

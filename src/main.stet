@@ -21,7 +21,7 @@ data Options {
 }
 
 type Command =
-  | families(sheet: cli.FileOrDash)  // add or update members, from a CSV sheet
+  | families(sheet: cli.FileOrDash, Recording)  // add or update members, from a CSV sheet
   | harvest(year: Year, sheet: cli.FileOrDash, Recording)  // record a harvest, from a CSV sheet
   | gifts(year: Year, sheet: cli.FileOrDash, Recording)  // record gifts from that harvest
   | status(Listing)  // list the varieties that are at risk, unknown or lost
@@ -81,6 +81,10 @@ fn run(options: Options) -> Text {
   }
 
   // Only --correct lets a sheet replace what's recorded.
+  claim before recording.record_families(_, _, is_correction) {
+    options.command is :families(_, how) and is_correction == how.correct
+  }
+
   claim before recording.record_harvest(_, year, _, is_correction) {
     options.command is :harvest(given, _, how) and year == given and is_correction == how.correct
   }
@@ -89,6 +93,7 @@ fn run(options: Options) -> Text {
     options.command is :gifts(given, _, how) and year == given and is_correction == how.correct
   }
 
+  claim never uses Book.set_home except [recording.record_families]
   claim never uses Book.set_harvest except [recording.record_harvest]
   claim never uses Book.set_gift except [recording.record_gifts]
 
@@ -100,9 +105,9 @@ fn run(options: Options) -> Text {
 
   path: Path = if options.book is some(file) { file.path() } else { "potatoes.json" }
   match options.command {
-    :families(sheet) => {
+    :families(sheet, how) => {
       file = read_sheet(sheet)
-      storage.change(path, (edit book) => recording.record_families(edit book, file))
+      storage.change(path, (edit book) => recording.record_families(edit book, file, how.correct))
     }
     :harvest(year, sheet, how) => {
       check_has_begun(year)

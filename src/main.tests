@@ -47,12 +47,44 @@ test "families are added and updated, however a spreadsheet saved them" with sce
   with_families(() => {
     sheet =
       "\u{feff}Valley; Family ;Altitude;\r\nPISAC;quispe;3700;\r\n;;;\r\nlares;Ccori;3600;\r\n"
-    expect papa("families -", sheet) == """
+    expect papa("families - --correct", sheet) == """
       Recorded 2 families. The book now has:
         Pisac: 3 families
         Lares: 2 families
         Ocongate: 1 family
       """
+  })
+}
+
+test "a family moves only with --correct" with scenarios {
+  with_families(() => {
+    start = "family,valley,altitude\nMamani,pisac,3850\nCcori,Lares,3000\n"
+    for home in ["Ocongate,4000", "Ocongate,3900", "Lares,3901", "Láres,3900"] {
+      expect refused("families -", "{start}quispe,{home}")
+        == "row 4: Quispe is already recorded in Lares, at 3900 m. To change that, add --correct"
+    }
+
+    expect papa("families -", "{start}quispe, LARES ,3900").starts_with("Recorded 3 families.")
+    expect papa("families - --correct", "{start}Quispe,Ocongate,4000") == """
+      Recorded 3 families. The book now has:
+        Ocongate: 2 families
+        Lares: 2 families
+        Pisac: 2 families
+      """
+  })
+}
+
+test "either of an older book's two spellings of a valley is no move" with scenarios {
+  with_families(() => {
+    saved = read_file("potatoes.json") else panic("it was just saved")
+    twins = saved.replace(`"Lares","altitude":3800`, "\"Lares\u{200b}\",\"altitude\":3800")
+    write_file("potatoes.json", twins)
+    sheet = "family,valley,altitude\nHuaman,{each("Lares", "lares")},3800"
+    expect papa("families -", sheet).contains("Lares: 1 family")
+    expect read_file("potatoes.json") == twins
+
+    _ = papa("families - --correct", sheet)
+    expect read_file("potatoes.json") == saved
   })
 }
 
@@ -101,7 +133,7 @@ test "a recorded harvest changes only with --correct" with scenarios {
 test "a harvest keeps its altitude when the family moves" with scenarios {
   with_families(() => {
     harvest(2021, "Quispe,Puka,40,,good,")
-    _ = papa("families -", "family,valley,altitude\nQuispe,Pisac,3000")
+    _ = papa("families - --correct", "family,valley,altitude\nQuispe,Pisac,3000")
     harvest(2021, "Quispe,Puka,40,,good,\nHuaman,Puka,9,,,")
     _ = papa("harvest 2021 - --correct", "{harvest_columns}\nQuispe,Puka,45,,good,")
     harvest(2022, "Quispe,Puka,50,,pests,")
@@ -556,7 +588,7 @@ test "a reader that goes away ends the tool with 141" with scenarios {
 // One use of each command that writes.
 table Change     | arguments: Str                           | input: Str {
   new_family     | "families -"                             | "family,valley,altitude\nCcori,Lares,3600"
-  moved          | "families -"                             | "family,valley,altitude\nQuispe,Pisac,3600"
+  moved          | "families - --correct"                   | "family,valley,altitude\nQuispe,Pisac,3600"
   harvest        | "harvest 2022 -"                         | "family,variety,tubers,offered,fared\nQuispe,Puka,40,10,good"
   gifts          | "gifts 2021 -"                           | "from,to,variety,tubers\nQuispe,Mamani,Puka,5"
   join           | "join Puka Yana --by Quispe --by Huaman" | ""

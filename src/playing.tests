@@ -9,10 +9,10 @@ import ./recording
 
 // Starts with every family and name recorded, and with 2022 as the season.
 const opening: List<Step> = [
-  :move(:quispe, :lares_high),
-  :move(:huaman, :lares_low),
-  :move(:mamani, :pisac_high),
-  :move(:yupanqui, :ocongate),
+  :move(:quispe, :lares_high, false),
+  :move(:huaman, :lares_low, false),
+  :move(:mamani, :pisac_high, false),
+  :move(:yupanqui, :ocongate, false),
   :report(Report { year: 2022, family: :quispe, name: :puka, kept: 20, offered: 15 }, false),
   :report(Report { year: 2022, family: :mamani, name: :wila, kept: 2, offered: 12 }, false),
   :report(Report { year: 2020, family: :yupanqui, name: :yana, kept: 9, offered: 9 }, false),
@@ -57,9 +57,9 @@ fn carry_out(edit book: Book, step: Step, members: [Family]) -> Text {
     :set_private(family, name, is_private) => {
       privacy.set_private(edit book, family.text, name.name, is_private)
     }
-    :move(family, place) => {
+    :move(family, place, is_correction) => {
       cells = "{family.text},{place.valley},{place.altitude}"
-      recording.record_families(edit book, "family,valley,altitude\n{cells}")
+      recording.record_families(edit book, "family,valley,altitude\n{cells}", is_correction)
     }
     :forget_row(year, family, name) => {
       forgetting.forget_harvest(edit book, year, family.text, name.name)

@@ -29,6 +29,8 @@ fn key(name: Str) -> Text {
 
 pub fn is_blank(typed: Str) -> Bool { key(typed).is_empty() }
 
+pub fn is_same(a: Str, b: Str) -> Bool { key(a) == key(b) }
+
 // An older book may have two spellings with one key. Each is still found if it's typed exactly, so
 // that the secretary can join them or forget one.
 pub type Spellings { exact: Set<Text>, by_key: Map<Text, Text> }

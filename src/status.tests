@@ -40,7 +40,7 @@ test "status has each variety once, with the diary's names, figures and state" (
 // Quispe counts 20 each of three joined names in 2020, and then reports these rows. Huaman, who
 // confirmed the joins, has since run out. Returns the variety's line in the report.
 fn after_listing_all_names(rows: [Report]) -> Text {
-  var steps: List<Step> = [:move(:quispe, :lares_high), :move(:huaman, :lares_low)]
+  var steps: List<Step> = [:move(:quispe, :lares_high, false), :move(:huaman, :lares_low, false)]
   for name in Name.all {
     steps.push(:report(Report { year: 2020, family: :quispe, name, kept: 20 }, false))
   }
