@@ -44,7 +44,8 @@ The records are kept in potatoes.json, or in the file that `--book FILE` names. 
 | `variety NAME` | Shows one variety's families, harvests, results by altitude, gifts and tips. |
 | `fair` | Suggests gifts. With `--csv`, it prints them as a sheet. |
 | `join NAME OTHER --by FAMILY --by FAMILY` | Makes two names one variety. A family that has grown the first name has to confirm it, and so does another that has grown the second. `split NAME OTHER` undoes it. |
-| `private FAMILY VARIETY` | Keeps a variety private, year after year, until `share FAMILY VARIETY`. |
+| `private FAMILY VARIETY` | Keeps a variety private, under all its names, year after year. |
+| `share FAMILY VARIETY` | Ends privacy under that one name. A joined variety stays private until the family has shared each name that it keeps private, and `share` lists those that are left. |
 | `forget harvest YEAR FAMILY VARIETY`, `forget family NAME` | Takes back a mistaken row or family. |
 
 A sheet is a CSV file in UTF-8, or `-` for standard input. `offered` is a number, a blank for none,

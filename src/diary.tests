@@ -58,7 +58,8 @@ pub type Step =
   | give(Handover, is_correction: Bool)
   | join(Name, Name)  // Every member confirms it.
   | split(Name, Name)
-  | set_private(Family, Name, Bool)
+  | keep_private(Family, Name)
+  | share(Family, Name)
   | move(Family, Place, is_correction: Bool)  // This also brings back a family that was forgotten.
   | forget_row(year: Season, family: Family, name: Name)
   | forget_family(Family)
@@ -78,7 +79,7 @@ pub fn Diary.note(edit self, step: Step) -> Bool {
     :report(row, is_correction) => return @note_report(row, is_correction)
     :report_private(row) => {
       if not @note_report(Report { ..row, offered: 0 }, true) { return false }
-      @note_private(row.family, row.name, true)
+      @note_private(row.family, row.name)
     }
     :report_briefly(row, is_correction) => {
       was = @reports.first_where(each => each.is_about(row.year, row.family, row.name))
@@ -99,9 +100,13 @@ pub fn Diary.note(edit self, step: Step) -> Bool {
       if not @is_joined(a, b) { return false }
       @joins.retain(join => not join.is_between(a, b))
     }
-    :set_private(family, name, is_private) => {
+    :keep_private(family, name) => {
       if not (@homes.has(family) and @names.has(name)) { return false }
-      @note_private(family, name, is_private)
+      @note_private(family, name)
+    }
+    :share(family, name) => {
+      if not (@homes.has(family) and @names.has(name)) { return false }
+      @secrets.retain(secret => secret != (family, name))
     }
     :move(family, place, is_correction) => {
       if not is_correction and @homes.get(family) is some(home) and home != place { return false }
@@ -148,11 +153,8 @@ fn Diary.note_gift(edit self, gift: Handover, is_correction: Bool) -> Bool {
   true
 }
 
-fn Diary.note_private(edit self, family: Family, name: Name, is_private: Bool) {
-  for other in @names_of(name) {
-    @secrets.retain(secret => secret != (family, other))
-    if is_private { @secrets.add((family, other)) }
-  }
+fn Diary.note_private(edit self, family: Family, name: Name) {
+  for other in @names_of(name) { @secrets.add((family, other)) }
 }
 
 fn Diary.mentions_name(self, name: Name) -> Bool {

@@ -248,7 +248,7 @@ test "the fair can't tell what a private family offered, advised or saw" (
   other: Report,
 ) {
   var (book, diary) = play(steps)
-  take_step(edit book, edit diary, :set_private(other.family, other.name, true))
+  take_step(edit book, edit diary, :keep_private(other.family, other.name))
   season = diary.season() else return
   before = all_that_is_public(book, season)
   for row in diary.reports.filter(each => diary.is_private(each.family, each.name)) {
@@ -270,7 +270,7 @@ test "the fair can't tell what a private family offered, advised or saw" (
 test "the fair can't tell how a private name is spelled" (steps: List<Step>, name: Name) {
   var (book, diary) = play(steps)
   for row in diary.reports.filter(each => each.name == name) {
-    take_step(edit book, edit diary, :set_private(row.family, name, true))
+    take_step(edit book, edit diary, :keep_private(row.family, name))
   }
 
   season = diary.season() else return

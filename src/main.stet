@@ -30,7 +30,7 @@ type Command =
   | join(name: Text, other: Text, Confirmation)  // record that two names are the same potato
   | split(name: Text, other: Text)  // undo a join
   | private(family: Text, variety: Text)  // never ask this family for this variety
-  | share(family: Text, variety: Text)  // undo `private`
+  | share(family: Text, variety: Text)  // undo `private`, for this one name
   | forget(Mistake)  // take back a mistake
 
 type Mistake =
@@ -72,6 +72,12 @@ fn run(options: Options) -> Text {
   // These also cover a command that's added later. Only `share` ends privacy.
   claim before Book.set_private(_, _, _, is_private) {
     is_private or options.command is :share(_, _)
+  }
+
+  claim before privacy.share(_, family, name) {
+    options.command is :share(given_family, given_name)
+      and family == given_family
+      and name == given_name
   }
 
   claim if options.command is not :join(_, _, _) { Book.join never called }
@@ -145,10 +151,10 @@ fn run(options: Options) -> Text {
     }
     :split(name, other) => storage.change(path, (edit book) => naming.split(edit book, name, other))
     :private(family, name) => {
-      storage.change(path, (edit book) => privacy.set_private(edit book, family, name, true))
+      storage.change(path, (edit book) => privacy.keep_private(edit book, family, name))
     }
     :share(family, name) => {
-      storage.change(path, (edit book) => privacy.set_private(edit book, family, name, false))
+      storage.change(path, (edit book) => privacy.share(edit book, family, name))
     }
     :forget(:harvest(year, family, name)) => {
       storage.change(path, (edit book) => forgetting.forget_harvest(edit book, year, family, name))

@@ -347,12 +347,49 @@ test "a variety stays private, under all its names, until the family shares it" 
     waiting = "{recorded}\nQuispe keeps Puka = Wila private, so its offer waits for `papa share`."
     expect papa("harvest 2022 -", sheet) == waiting
 
-    expect papa("share quispe wila") == "Quispe doesn't keep Puka = Wila private."
+    expect papa("share quispe wila")
+      == "Quispe still keeps Puka = Wila private, until it also shares: Puka"
+    expect papa("harvest 2022 -", sheet) == waiting
+
+    expect papa("share quispe puka") == "Quispe doesn't keep Puka = Wila private."
     expect papa("harvest 2022 -", sheet) == recorded
 
     expect papa("private Quispe Puka") == "Quispe keeps Puka = Wila private."
     _ = papa("split Puka Wila")
     expect papa("harvest 2022 -", sheet) == waiting.replace("Puka = ", "")
+  })
+}
+
+test "sharing one name during a mistaken join leaves the other private" with scenarios {
+  with_families(() => {
+    harvest(2026, """
+      Quispe,Puka,40,10,,
+      Quispe,Wila,40,private,good,Secret spot
+      Huaman,Wila,20,5,,
+      Mamani,Yana,40,,,
+      """)
+    apart = papa("fair")
+    expect apart.contains("gives 5 Wila") and not apart.contains("Secret spot")
+
+    _ = papa("join Puka Wila --by Quispe --by Huaman")
+    expect papa("share Quispe Puka")
+      == "Quispe still keeps Puka = Wila private, until it also shares: Wila"
+    expect not papa("fair").contains("Quispe")
+    expect papa("split Puka Wila") == "Puka and Wila are two varieties again."
+    expect papa("fair") == apart
+  })
+}
+
+test "`private` covers every name, and each has to be shared" with scenarios {
+  with_families(() => {
+    harvest(2022, "Quispe,Yana,40,,,\nMamani,Wila,50,,,\nHuaman,Puka,60,,,")
+    _ = papa("join Puka Wila --by Huaman --by Mamani")
+    _ = papa("join Wila Yana --by Mamani --by Quispe")
+    _ = papa("private Quispe Puka")
+    waiting = "Quispe still keeps Yana = Wila = Puka private, until it also shares:"
+    expect papa("share Quispe Wila") == "{waiting} Yana, Puka"
+    expect papa("share Quispe Yana") == "{waiting} Puka"
+    expect papa("share Quispe Puka") == "Quispe doesn't keep Yana = Wila = Puka private."
   })
 }
 

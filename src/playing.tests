@@ -54,9 +54,8 @@ fn carry_out(edit book: Book, step: Step, members: [Family]) -> Text {
     }
     :join(a, b) => naming.join(edit book, a.name, b.name, members.map(family => copy family.text))
     :split(a, b) => naming.split(edit book, a.name, b.name)
-    :set_private(family, name, is_private) => {
-      privacy.set_private(edit book, family.text, name.name, is_private)
-    }
+    :keep_private(family, name) => privacy.keep_private(edit book, family.text, name.name)
+    :share(family, name) => privacy.share(edit book, family.text, name.name)
     :move(family, place, is_correction) => {
       cells = "{family.text},{place.valley},{place.altitude}"
       recording.record_families(edit book, "family,valley,altitude\n{cells}", is_correction)
@@ -149,4 +148,23 @@ test "a harvest sheet of any year tells of just the offers that the fair will ig
 
   notes = message.lines().filter(line => line.contains("private")).map(line => copy line)
   expect notes.sorted() == ignored.sorted()
+}
+
+test "`share` lists just the names that the family still keeps private" (
+  steps: List<Step>,
+  family: Family,
+  name: Name,
+) {
+  start: List<Step> = [:join(:yana, :wila), :join(:puka, :wila), :keep_private(family, :puka)]
+  var (book, diary) = play(start + steps)
+  if not diary.note(:share(family, name)) { return }
+  names = diary.names_of(name)
+  title = names.map(each => each.name).join(" = ")
+  kept = names.filter(each => diary.secrets.has((family, each))).map(each => each.name)
+  expect privacy.share(edit book, family.text, name.name)
+    == if diary.is_private(family, name) {
+      "{family.text} still keeps {title} private, until it also shares: {kept.join(", ")}"
+    } else {
+      "{family.text} doesn't keep {title} private."
+    }
 }

@@ -1,21 +1,20 @@
-// The commands by which a family keeps a variety private, and shares it again. Both cover all of
-// the variety's names, so a variety stays private even if those are split later.
+// The commands by which a family keeps a variety private, and shares it again. A join may be a
+// mistake, so `private` covers all of the variety's names, and `share` only the one that's typed.
 import ./book { Book, same_gifts, same_harvests }
 import ./recording { known_name, member_named }
 import ./variety { linked, variety_named }
 
-pub fn set_private(edit book: Book, family_typed: Str, name_typed: Str, is_private: Bool) -> Text {
+pub fn keep_private(edit book: Book, family_typed: Str, name_typed: Str) -> Text {
   claim same_harvests(old book, book) and same_gifts(old book, book)
   claim book.joins == old book.joins and book.families == old book.families
 
-  // It changes that family's wish under each of the variety's names, and no other wish.
+  // It adds that family's wish under each of the variety's names, and changes no other wish.
   claim if succeeds {
     whose = member_named(old book, family_typed)
     named = known_name(old book, name_typed)
     every who: Text, what: Text {
       is_meant = who == whose and (old book).names.has(what) and linked(book.joins, named, what)
-      book.keeps_private(who, what)
-        == if is_meant { is_private } else { (old book).keeps_private(who, what) }
+      book.keeps_private(who, what) == (is_meant or (old book).keeps_private(who, what))
     }
   }
 
@@ -24,12 +23,38 @@ pub fn set_private(edit book: Book, family_typed: Str, name_typed: Str, is_priva
   for at, name in variety.names {
     invariant every who: Text, what: Text {
       is_done = who == family and variety.names[..at].has(what)
-      book.keeps_private(who, what)
-        == if is_done { is_private } else { (old book).keeps_private(who, what) }
+      book.keeps_private(who, what) == (is_done or (old book).keeps_private(who, what))
     }
 
-    book.set_private(name, family, is_private)
+    book.set_private(name, family, true)
   }
 
-  "{family} {if is_private { "keeps" } else { "doesn't keep" }} {variety.title()} private."
+  "{family} keeps {variety.title()} private."
+}
+
+pub fn share(edit book: Book, family_typed: Str, name_typed: Str) -> Text {
+  claim same_harvests(old book, book) and same_gifts(old book, book)
+  claim book.joins == old book.joins and book.families == old book.families
+
+  // It ends that family's wish under that very name, and changes no other wish.
+  claim if succeeds {
+    whose = member_named(old book, family_typed)
+    named = known_name(old book, name_typed)
+    every who: Text, what: Text {
+      is_meant = who == whose and what == named
+      book.keeps_private(who, what) == ((old book).keeps_private(who, what) and not is_meant)
+    }
+  }
+
+  family = member_named(book, family_typed)
+  name = known_name(book, name_typed)
+  book.set_private(name, family, false)
+
+  variety = variety_named(book, name)
+  kept = variety.names.filter(each => book.names[each].private_to.has(family))
+  if kept.is_empty() {
+    "{family} doesn't keep {variety.title()} private."
+  } else {
+    "{family} still keeps {variety.title()} private, until it also shares: {kept.join(", ")}"
+  }
 }
