@@ -39,7 +39,7 @@ The records are kept in potatoes.json, or in the file that `--book FILE` names. 
 |-|-|
 | `families SHEET` | Adds members, or with `--correct` moves them. The columns are `family`, `valley` and `altitude`, in meters. |
 | `harvest YEAR SHEET` | Records a harvest. The columns are `family`, `variety`, `tubers`, `offered` and `fared`, and if you like `tip` and the plot's `altitude`. |
-| `gifts YEAR SHEET` | Records gifts of seed that was harvested in YEAR. The columns are `from`, `to`, `variety` and `tubers`. |
+| `gifts YEAR SHEET` | Records gifts of seed that was harvested in YEAR, which needs a recorded harvest. The columns are `from`, `to`, `variety` and `tubers`. With `--correct`, a row of 0 tubers takes a gift back, in any year. |
 | `status` | Lists the varieties that are at risk, unknown or lost. `--all` adds the secure ones. |
 | `variety NAME` | Shows one variety's families, harvests, results by altitude, gifts and tips. |
 | `fair` | Suggests gifts. With `--csv`, it prints them as a sheet. |

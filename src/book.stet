@@ -284,6 +284,10 @@ pub fn Book.season(self) -> Year? {
   @names.filter_map((_, records) => records.harvests.map(harvest => harvest.year).max()).max()
 }
 
+pub fn Book.has_harvest(self, year: Year) -> Bool {
+  @names.any((_, records) => records.harvests.any(harvest => harvest.year == year))
+}
+
 pub spec fn Book.has_reported(self, family: Text, year: Year) -> Bool {
   any _, records in @names { has_row(records.harvests, family, year) }
 }

@@ -139,7 +139,7 @@ fn Diary.note_report(edit self, row: Report, is_correction: Bool) -> Bool {
 }
 
 fn Diary.note_gift(edit self, gift: Handover, is_correction: Bool) -> Bool {
-  is_possible = @reports.any(each => each.year >= gift.year)
+  is_possible = (gift.tubers == 0 or @reports.any(each => each.year == gift.year))
     and @names.has(gift.name)
     and @homes.has(gift.giver)
     and @homes.has(gift.receiver)

@@ -316,8 +316,60 @@ test "a sheet of gifts with a mistake is refused whole" with scenarios {
       == "row 3: Quispe can't give to itself"
     expect refused("gifts 2021 -", "{start}Quispe,Mamani,Puka,2")
       == "row 3: Quispe's gift of Puka to Mamani is listed twice"
-    expect refused("gifts 2022 -", start)
-      == "no 2022 harvest is recorded. Give the year that the tubers were harvested"
+    expect refused("gifts 2022 -", start) == no_harvest(2022)
+  })
+}
+
+fn no_harvest(year: Int) -> Text {
+  "no {year} harvest is recorded. Give the year that the tubers were harvested"
+}
+
+test "a gift needs a harvest in its year, but a row of 0 doesn't" with scenarios {
+  year = each(2016, 2025, 2027)
+  with_families(() => {
+    nothing = "from,to,variety,tubers\nQuispe,Huaman,Puka,0"
+    gift = "from,to,variety,tubers\nQuispe,Mamani,Puka,10"
+    expect refused("gifts {year} -", gift) == no_harvest(year)
+
+    harvest(2024, "Quispe,Puka,40,10,good,")
+    harvest(2026, "Quispe,Puka,40,10,good,")
+    expect refused("gifts {year} -", gift) == no_harvest(year)
+    expect refused("gifts {year} - --correct", "{nothing}\nQuispe,Mamani,Puka,1")
+      == no_harvest(year)
+    expect papa("gifts {year} -", nothing) == "Recorded 0 gifts from the {year} harvest."
+  })
+}
+
+test "a book with misfiled gifts opens, and they can be taken back" with scenarios {
+  with_families(() => {
+    harvest(2026, "Quispe,Puka,40,10,,")
+    saved = read_file("potatoes.json") else panic("it was just saved")
+    gift = `{"year":2016,"giver":"Quispe","receiver":"Mamani","tubers":10}`
+    write_file("potatoes.json", saved.replace(`"gifts":[]`, "\"gifts\":[{gift}]"))
+    expect papa("variety Puka").ends_with("2016: Quispe gave Mamani 10 tubers")
+
+    row = "from,to,variety,tubers\nQuispe,Mamani,Puka"
+    for tubers in [5, 10] {
+      expect refused("gifts 2016 -", "{row},{tubers}") == no_harvest(2016)
+    }
+
+    expect refused("gifts 2016 -", "{row},0").ends_with("add --correct")
+    expect papa("gifts 2016 - --correct", "{row},0") == "Recorded 0 gifts from the 2016 harvest."
+    expect read_file("potatoes.json") == saved
+  })
+}
+
+test "gifts from an earlier harvest are said not to count against the latest" with scenarios {
+  with_families(() => {
+    harvest(2025, "Huaman,Yana,0,,,")
+    harvest(2026, "Quispe,Puka,40,10,good,")
+    row = "from,to,variety,tubers\nQuispe,Mamani,Puka"
+    expect papa("gifts 2025 -", "{row},0") == "Recorded 0 gifts from the 2025 harvest."
+    expect papa("gifts 2025 -", "{row},10") == """
+      Recorded 1 gift from the 2025 harvest.
+      The latest harvest is 2026, so these don't count against its offers.
+      """
+    expect papa("gifts 2026 -", "{row},10") == "Recorded 1 gift from the 2026 harvest."
   })
 }
 

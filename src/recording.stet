@@ -158,21 +158,35 @@ spec fn gifts_last(was: Book, now: Book, year: Year, is_correction: Bool) -> Boo
   }
 }
 
-// The gifts are facts, so one may be more than was offered. A row of 0 says that it didn't happen.
+// Any gift that's new or changed is from a harvest that some family reported.
+spec fn gifts_have_harvests(was: Book, now: Book) -> Bool {
+  every name: Text, when: Year, giver: Text, receiver: Text {
+    after = now.gift_of(name, when, giver, receiver)
+    after is none or after == was.gift_of(name, when, giver, receiver) or was.has_harvest(when)
+  }
+}
+
+// The gifts are facts, so one may be more than was offered. A row of 0 says that it didn't happen,
+// and is allowed in any year, so that a misfiled gift can be taken back.
 pub fn record_gifts(edit book: Book, year: Year, file: [u8], is_correction: Bool) -> Text {
   claim gifts_last(old book, book, year, is_correction)
+  claim gifts_have_harvests(old book, book)
   claim same_privacy(old book, book) and same_harvests(old book, book)
   claim book.joins == old book.joins and book.families == old book.families
 
-  if year > (book.season() else 0) {
-    fail refusal("no {year} harvest is recorded. Give the year that the tubers were harvested")
-  }
-
+  has_harvest = book.has_harvest(year)
   families = Spellings(book.families.keys())
   names = Spellings(book.names.keys())
-  var seen = Set<(Text, Text, Text)>(), recorded = 0
+  var seen = Set<(Text, Text, Text)>(), recorded = 0, is_misfiled = false
   sheet.each_row(file, ["from", "to", "variety", "tubers"], [], row => {
     invariant gifts_last(old book, book, year, is_correction)
+    invariant gifts_have_harvests(old book, book)
+
+    // That's a mistake in the year and not in this row, so it's refused below.
+    if not has_harvest and row.number("tubers", max_tubers) > 0 {
+      is_misfiled = true
+      return
+    }
 
     giver = member(families, row.name("from"))
     receiver = member(families, row.name("to"))
@@ -190,7 +204,16 @@ pub fn record_gifts(edit book: Book, year: Year, file: [u8], is_correction: Bool
     if tubers > 0 { recorded += 1 }
   })
 
-  "Recorded {recorded.with_noun("gift", "gifts")} from the {year} harvest."
+  if is_misfiled {
+    fail refusal("no {year} harvest is recorded. Give the year that the tubers were harvested")
+  }
+
+  summary = "Recorded {recorded.with_noun("gift", "gifts")} from the {year} harvest."
+  if recorded > 0 and book.season() is some(season) and year < season {
+    "{summary}\nThe latest harvest is {season}, so these don't count against its offers."
+  } else {
+    summary
+  }
 }
 
 pub fn known_name(book: Book, typed: Str) -> Text { find_name(Spellings(book.names.keys()), typed) }
