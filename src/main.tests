@@ -595,6 +595,64 @@ test "a family isn't asked for more under one name than it offered under it" wit
   })
 }
 
+test "a gift goes near the giver's plot, and not near its home" with scenarios {
+  scenarios.run(main, autostart: false, () => {
+    _ = papa(
+      "families -",
+      """
+        family,valley,altitude
+        Quispe,Lares,3000
+        Huaman,Lares,3100
+        Mamani,Pisac,3050
+        Ccori,Pisac,4250
+        """,
+    )
+    _ = papa(
+      "harvest 2026 -",
+      """
+        family,variety,tubers,offered,fared,tip,altitude
+        Quispe,Puka,40,10,,,4200
+        Quispe,Wila,40,private,good,Secret spot,
+        Huaman,Wila,20,5,,,
+        Mamani,Yana,40,,,,
+        Ccori,Yana,5,,,,
+        """,
+    )
+    expect papa("fair") == """
+      Seed fair after the 2026 harvest: 2 gifts suggested.
+
+      Puka (known in only one valley)
+        Quispe (Lares) gives 10 Puka to Ccori (Pisac, 4250 m)
+          Results at 4200-4399 m: none yet
+
+      Wila (known in only one valley)
+        Huaman (Lares) gives 5 Wila to Mamani (Pisac, 3050 m)
+          Results at 3000-3199 m: none yet
+
+      At risk, with no gift to suggest: Yana
+      """
+  })
+}
+
+test "each gift of joined names goes near the plot of the name it's listed under" with scenarios {
+  with_families(() => {
+    _ = papa(
+      "harvest 2022 -",
+      """
+        family,variety,tubers,offered,fared,altitude
+        Quispe,Puka,40,8,,4100
+        Quispe,Wila,40,9,,3300
+        Huaman,Wila,5,,,
+        Mamani,Ruki,0,,,
+        Condori,Ruki,0,,,
+        Yupanqui,Ruki,0,,,
+        """,
+    )
+    _ = papa("join Puka Wila --by Quispe --by Huaman")
+    expect papa("fair --csv").lines()[1..] == ["Quispe,Condori,Wila,9", "Quispe,Yupanqui,Puka,8"]
+  })
+}
+
 test "the fair's sheet can be recorded as it is" with scenarios {
   with_families(() => {
     harvest(2022, "Quispe,\"=Ñawi, puka\",60,10,,\nMamani,Ruki,0,,,")

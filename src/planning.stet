@@ -1,5 +1,5 @@
 // Chooses the gifts that would make one variety safer.
-import ./book { Harvest, Home, Records, Year }
+import ./book { Altitude, Harvest, Home, Records, Year }
 import ./growing { Band, outcomes_by_band, prospect }
 import ./survey { Survey }
 import ./variety { Variety }
@@ -74,7 +74,7 @@ pub fn suggest(variety: Variety, found: Survey, edit fair: Fair) -> List<Suggest
     offer = offers.max_by(each => left_of(each, variety, fair.season, gifts)) else break
     tubers = min(left_of(offer, variety, fair.season, gifts), handful)
     if tubers <= 0 { break }
-    receiver = choose_receiver(records, found, fair, gifts, offer.family) else break
+    receiver = choose_receiver(records, found, fair, gifts, offer.altitude) else break
     fair.received.increment(receiver)
     gifts.push(Suggestion { giver: offer.family, receiver, name: offer.name, tubers })
   }
@@ -82,14 +82,15 @@ pub fn suggest(variety: Variety, found: Survey, edit fair: Fair) -> List<Suggest
   gifts
 }
 
-data Offer { family: Text, name: Text }
+// `altitude` is that of the plot where these tubers grew.
+data Offer { family: Text, name: Text, altitude: Altitude }
 
 fn find_offers(variety: Variety, season: Year) -> List<Offer> {
   var offers = List<Offer>()
   for name, own in variety.by_name {
     for harvest in own.harvests {
       if harvest.year == season and harvest.offered > 0 {
-        offers.push(Offer { family: harvest.family, name })
+        offers.push(Offer { family: harvest.family, name, altitude: harvest.altitude })
       }
     }
   }
@@ -100,7 +101,7 @@ fn find_offers(variety: Variety, season: Year) -> List<Offer> {
 // How many more tubers the family can be asked for under that name. They have to be spared both
 // from the name's own tubers and from the whole variety's.
 fn left_of(offer: Offer, variety: Variety, season: Year, planned: [Suggestion]) -> Int {
-  Offer { family, name } = offer
+  Offer { family, name, .. } = offer
   if variety.records.private_to.has(family) { return 0 }
   asked = planned.sum(gift => if gift.giver == family { gift.tubers } else { 0 })
   asked_by_name =
@@ -130,7 +131,7 @@ fn choose_receiver(
   found: Survey,
   fair: Fair,
   planned: [Suggestion],
-  giver: Str,
+  grown_at: Altitude,
 ) -> Text? {
   claim if result is some(family) {
     fair.reporters.has(family) and not records.private_to.has(family)
@@ -145,7 +146,7 @@ fn choose_receiver(
 
   valleys = found.valleys.union(Set.of(planned.map(gift => fair.homes[gift.receiver].valley)))
   outcomes = outcomes_by_band(open_harvests(records))
-  source = Band.of(fair.homes[giver].altitude)
+  source = Band.of(grown_at)
 
   candidates.min_by(family => {
     home = fair.homes[family]

@@ -60,6 +60,27 @@ test "past results at an altitude steer the gift" {
   expect plan(low_down + [offer]) == "Quispe to Condori 10"
 }
 
+test "a gift goes to the band nearest this season's plot, wherever the giver lives" (
+  home: Altitude,
+  plot: Altitude,
+  earlier_plot: Altitude,
+  first: Altitude,
+  second: Altitude,
+) {
+  var fair = Fair { ..new_fair(), reporters: Set.of(["Quispe", "Condori", "Mamani"]) }
+  fair.homes["Quispe"].altitude = home
+  fair.homes["Condori"].altitude = first
+  fair.homes["Mamani"].altitude = second
+  harvests = [
+    Harvest { ..grew(2021, "Quispe", 100, 10), altitude: earlier_plot },
+    Harvest { ..grew(2022, "Quispe", 100, 10), altitude: plot },
+  ]
+
+  is_second_nearer = (second / 200 - plot / 200).abs() < (first / 200 - plot / 200).abs()
+  expect plan_at(edit fair, Records { harvests })
+    == "Quispe to {if is_second_nearer { "Mamani" } else { "Condori" }} 10"
+}
+
 test "a family that didn't report, or may still have the variety, is passed over" {
   var fair = Fair { ..new_fair(), reporters: Set.of(["Quispe", "Mamani", "Condori"]) }
   harvests = [grew(2022, "Quispe", 100, 10), grew(2021, "Mamani", 5)]
