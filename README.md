@@ -85,12 +85,15 @@ Proved, for any records:
   tips and results, and the names picked for its titles, come only from families that don't keep it
   private. That nothing else gets printed is only tested.
 - **Privacy lasts.** Only `share` takes away a family's wish to keep a name private. Recording a
-  sheet, joining, splitting and forgetting never do. `private` and `share` change that one family's
-  wish under each of the variety's names, and nothing else.
+  sheet, joining, splitting and forgetting never do. `private` adds that one family's wish under each
+  of the variety's names, and `share` ends it under just the name that was typed. Neither changes
+  anything else.
 - **Other records stay.** A sheet changes no other year, and no other kind of record, except that a
-  harvest sheet can add privacy. Without `--correct` it changes no recorded harvest or gift, and
-  even with it no harvest row is lost. `forget` removes just the row or family that was named, and
-  `join` and `split` touch only the join of their two names.
+  harvest sheet can add privacy. Without `--correct` it changes no recorded harvest or gift, and no
+  member's valley or altitude, and even with it no harvest row is lost. `forget` removes just the row
+  or family that was named, and `join` and `split` touch only the join of their two names.
+- **Gifts have a harvest.** A sheet adds a gift, or changes its size, only in a year for which some
+  family has reported a harvest.
 - **Joins.** Only `join` records one, and only when two different families confirm it, a grower of
   each name. Two names count as one variety just when a chain of recorded joins links them.
 - **Losses.** A variety is found lost just when every family that counted, gave or received it has
@@ -106,7 +109,7 @@ Only tested, by examples and by generated histories that are compared with a pla
 writes:
 - That a sheet's rows are recorded as written, `private` among them, that `--correct` changes only
   the rows in the sheet, that a harvest keeps its altitude and its tip, that `harvest` tells of
-  ignored offers, and that good commands are accepted.
+  ignored offers, that `share` lists the names that are left, and that good commands are accepted.
 - The figures and risks in `status`, and that the book reads back as it was written. Other generated
   records check that neither gifts nor missing rows make a steady variety dwindle.
 - That the fair's sheet keeps the rules above, that the printed list has the same gifts and the
@@ -114,12 +117,15 @@ writes:
 - That neither of those changes with a private family's offers, tips or results, or with the
   spelling of a private name. Its count of tubers does affect them.
 
-Only tested, by generated sheets: that each line is read as one row, and that a line break in any
-cell, or a quote that's left open, is refused at its own row.
+Only tested, by other generated inputs:
+- That each line of a sheet is read as one row, and that a line break in any cell, or a quote that's
+  left open, is refused at its own row.
+- That a gift goes to the altitude nearest the giver's plot, when nothing else decides.
 
 Only tested by examples:
-- Other spellings, malformed sheets, the command line, the `variety` report, and choosing a receiver
-  by altitude.
+- Other spellings, malformed sheets, the command line, the `variety` report, the notice about gifts
+  from an earlier harvest, and choosing a receiver by past results.
+- That a refused sheet leaves the file as it was.
 - That two runs at once, a kill, a power cut or a failing disk leave the old records or the new
   ones.
 - Size: test/large.sh runs 400 families and 3,000 names over 10 harvests.

@@ -285,6 +285,12 @@ pub fn Book.season(self) -> Year? {
 }
 
 pub fn Book.has_harvest(self, year: Year) -> Bool {
+  claim result == any family: Text { @has_reported(family, year) }
+
+  prove every _, records in @names {
+    every harvest in records.harvests { @has_reported(harvest.family, harvest.year) }
+  }
+
   @names.any((_, records) => records.harvests.any(harvest => harvest.year == year))
 }
 
