@@ -11,6 +11,9 @@
 6. What the secretary has recorded isn't lost or half saved, whether by a bad sheet, a second run or
    a power cut. A command changes only the records that it names, and a refused sheet changes nothing.
 7. No family's valley or altitude changes without `--correct`.
+8. No gift is suggested from or to a family that isn't coming, or beyond its receiver's room.
+9. The slips, the fair's list and its sheet have exactly the same gifts.
+10. The slips, and the list of what absent families can spare, keep private varieties private.
 
 ## Other rules
 - One name in two valleys is one potato, unless the secretary writes them differently, as in
@@ -35,8 +38,8 @@
 - Seed that was given away isn't a fall, unless the family that took it has lost it. Gifts made since
   the latest harvest don't change a fall.
 - Offers last one season. An offer doesn't end privacy, and `harvest` says when one is being ignored.
-- Private means both "don't ask" and "don't tell". The fair's list doesn't show a family's private
-  variety, or its tips and results for it. The secretary's own reports do.
+- Private means both "don't ask" and "don't tell". The fair's list and the slips don't show a family's
+  private variety, or its tips and results for it. The secretary's own reports do.
 - `papa private`, and `private` in a sheet, cover all the names that the variety has then, even after
   a split. A name that's joined to it later is private for as long as it's joined.
 - `share` ends privacy only under the name that was typed. A joined variety stays private while the
@@ -49,8 +52,20 @@
 - The fair's list starts with the variety that has the fewest tubers, and a tie goes by the names
   that are shown.
 - The fair's list has at most three tips for a variety, the givers' first, and then the newest.
-- A recorded gift may be larger than the offer, or of a private variety, since it's what happened. Its
-  variety has to be in the book. A gift of 0 tubers didn't happen.
+- Any member may reply, but one that didn't report still gets no gift. A reply's room is recorded even
+  beside a `no`, so changing it takes `--correct`. The same reply again is no change.
+- Replies are kept after a later harvest is recorded, and count again if that harvest is forgotten.
+  They don't stop `forget family`, and go with the family.
+- A variety that a family has received since the latest harvest takes one place of its room, however
+  many gifts it came in, and even if it's secure or private. It takes none if the family's own row for
+  that harvest has tubers under any of the variety's names. An earlier year's count isn't enough.
+- A variety's first suggested gift is planned in the first round, even if it already has a recorded one.
+- A variety is under "Only families that aren't coming can spare" when it's due a gift, some family
+  could be asked for a tuber of it, and no such family is coming. That's so even if nobody has room
+  for it. One that gets a gift isn't there, even if only an absent family could make its second.
+- "In order of name" goes by the characters' codes, so capitals come first and accented letters last.
+- A recorded gift may be larger than the offer, of a private variety or against a reply, since it's
+  what happened. Its variety has to be in the book. A gift of 0 tubers didn't happen.
 - A harvest can't be recorded for a year that hasn't begun, nor a gift for a year that has no recorded
   harvest. A row of 0 tubers is allowed in any year, and a book that holds such gifts still opens.
 - Gifts from a harvest before the latest are accepted, and `gifts` says that they don't count against
@@ -59,4 +74,5 @@
   corrected. Only a figure in the sheet's `altitude` column changes it.
 - A sheet with no `tip` column leaves recorded tips alone. A blank in that column, with `--correct`,
   removes one.
-- A sheet with an unknown column is refused. A count is at most a billion, and an altitude 7,000 m.
+- A sheet with an unknown column is refused. A count of tubers is at most a billion, and an altitude
+  7,000 m.
