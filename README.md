@@ -40,6 +40,7 @@ The records are kept in potatoes.json, or in the file that `--book FILE` names. 
 | `families SHEET` | Adds members, or with `--correct` moves them. The columns are `family`, `valley` and `altitude`, in meters. |
 | `harvest YEAR SHEET` | Records a harvest. The columns are `family`, `variety`, `tubers`, `offered` and `fared`, and if you like `tip` and the plot's `altitude`. |
 | `gifts YEAR SHEET` | Records gifts of seed that was harvested in YEAR, which needs a recorded harvest. The columns are `from`, `to`, `variety` and `tubers`. With `--correct`, a row of 0 tubers takes a gift back, in any year. |
+| `replies YEAR SHEET` | Records who's coming to the fair after the latest harvest, which YEAR has to be, and names the families that reported and haven't replied. The columns are `family`, `coming` (`yes` or `no`) and `room`, which is how many new varieties the family can plant, or a blank for no limit. |
 | `status` | Lists the varieties that are at risk, unknown or lost. `--all` adds the secure ones. |
 | `variety NAME` | Shows one variety's families, harvests, results by altitude, gifts and tips. |
 | `fair` | Suggests gifts. With `--csv`, it prints them as a sheet. |
@@ -56,9 +57,9 @@ that's left out means "unknown".
 **A cell can't have a line break in it,** even a tip. Such a sheet is refused, with the row where that
 cell begins, since a stray quote that swallows the next rows looks just the same.
 
-A sheet with a mistake is refused whole. Rows can be added later, but changing a harvest, a gift, or a
-family's valley or altitude takes `--correct`. The exit code is 1 for a refusal, and 2 for a wrong
-command line or a file that can't be read or written.
+A sheet with a mistake is refused whole. Rows can be added later, but changing a harvest, a gift, a
+reply, or a family's valley or altitude takes `--correct`. The exit code is 1 for a refusal, and 2 for
+a wrong command line or a file that can't be read or written.
 
 ## How it decides
 

@@ -7,6 +7,7 @@ pub const max_tubers = 1_000_000_000  // More than any family grows, and small e
 pub type Altitude = Int where 0 <= it <= max_altitude
 pub type Tubers = Int where 0 <= it <= max_tubers
 pub type Year = Int where 1900 <= it <= 9999, "must be a year such as 2026"
+pub type Room = Int where it >= 0
 
 pub data Home { valley: Text, altitude: Altitude }
 
@@ -55,10 +56,15 @@ pub fn Join.is_between(self, a: Str, b: Str) -> Bool {
   (@first == a and @second == b) or (@first == b and @second == a)
 }
 
+// A family's answer about one fair. `room` is how many new varieties it can plant, if it has a
+// limit.
+pub data Reply { is_coming: Bool, room: Room? }
+
 pub type Book {
   pub readonly families: Map<Text, Home>,
   pub readonly names: Map<Text, Records> = Map(),
   pub readonly joins: List<Join> = [],
+  pub readonly replies: Map<Text, Map<Year, Reply>> = Map(),  // By family, and then by harvest.
 }
   // Every join is between recorded names, and more than one family confirmed it.
   claim every join in @joins {
@@ -72,6 +78,9 @@ pub type Book {
     records.harvests.all(harvest => @families.has(harvest.family))
       and records.gifts.all(gift => @families.has(gift.giver) and @families.has(gift.receiver))
   }
+
+  // Only members have replies.
+  claim every family, _ in @replies { @families.has(family) }
 
   // Only `join` adds a join.
   claim every method except [join] {
@@ -134,7 +143,7 @@ pub fn Book.set_home(edit self, family: Str, take home: Home) {
   @families[family] = home
 }
 
-// Returns false, and keeps the family, if any record mentions it.
+// Returns false, and keeps the family, if any record but a reply mentions it.
 pub fn Book.remove_family(edit self, family: Str) -> Bool {
   claim if result { not @families.has(family) } else { @families == old @families }
   claim every other: Text {
@@ -143,8 +152,18 @@ pub fn Book.remove_family(edit self, family: Str) -> Bool {
 
   if @names.any((_, records) => records.mentions(family)) { return false }
   if @joins.any(join => join.confirmed_by.has(family)) { return false }
+  @replies.retain((each, _) => each != family)
   @families.retain((each, _) => each != family)
   true
+}
+
+// What the family said about the fair after that year's harvest.
+pub fn Book.reply(self, family: Str, year: Year) -> Reply? { (try @replies.get(family)).get(year) }
+
+pub fn Book.set_reply(edit self, family: Str, year: Year, reply: Reply) {
+  require @families.has(family)
+
+  @replies.get_or_insert(family, Map()).put(year, reply)
 }
 
 pub fn Book.harvest(self, name: Str, year: Year, family: Str) -> read Harvest? {

@@ -21,6 +21,7 @@ pub type Name = puka | wila | yana
 pub type Advice = sow_early | hill_twice
 pub type Season = Int where 2020 <= it <= 2022
 pub type Count = Int where 0 <= it <= 40
+pub type Places = Int where 0 <= it <= 2
 
 // One row of a harvest sheet.
 pub data Report {
@@ -44,6 +45,8 @@ fn Report.is_about(self, year: Season, family: Family, name: Name) -> Bool {
 
 pub data Handover { year: Season, giver: Family, receiver: Family, name: Name, tubers: Count }
 
+pub data Answer { is_coming: Bool, room: Places? }
+
 pub data Joining { first: Name, second: Name, by: List<Family> }
 
 fn Joining.is_between(self, a: Name, b: Name) -> Bool {
@@ -56,6 +59,7 @@ pub type Step =
   | report_briefly(Report, is_correction: Bool)  // The sheet has no optional column.
   | run_out(year: Season, family: Family, name: Name)
   | give(Handover, is_correction: Bool)
+  | reply(year: Season, family: Family, answer: Answer, is_correction: Bool)
   | join(Name, Name)  // Every member confirms it.
   | split(Name, Name)
   | keep_private(Family, Name)
@@ -71,6 +75,7 @@ pub data Diary {
   gifts: List<Handover> = [],
   joins: List<Joining> = [],
   secrets: Set<(Family, Name)> = Set(),
+  replies: Map<(Season, Family), Answer> = Map(),
 }
 
 // Writes down a step. Returns false, and writes nothing, if the program has to refuse it.
@@ -87,6 +92,12 @@ pub fn Diary.note(edit self, step: Step) -> Bool {
     }
     :run_out(year, family, name) => return @note_report(Report { year, family, name }, true)
     :give(gift, is_correction) => return @note_gift(gift, is_correction)
+    :reply(year, family, answer, is_correction) => {
+      if @season() != year or not @homes.has(family) { return false }
+      is_change = @replies.get((year, family)) is some(was) and was != answer
+      if is_change and not is_correction { return false }
+      @replies[(year, family)] = answer
+    }
     :join(first, second) => {
       growers = @reports.filter(each => each.tubers() > 0)
       is_confirmed = growers.any(a => growers.any(b => {
@@ -120,6 +131,7 @@ pub fn Diary.note(edit self, step: Step) -> Bool {
     :forget_family(family) => {
       if not @homes.has(family) or @mentions_family(family) { return false }
       @homes.retain((each, _) => each != family)
+      @replies.retain((key, _) => key.1 != family)
     }
   }
 

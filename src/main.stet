@@ -24,6 +24,7 @@ type Command =
   | families(sheet: cli.FileOrDash, Recording)  // add or update members, from a CSV sheet
   | harvest(year: Year, sheet: cli.FileOrDash, Recording)  // record a harvest, from a CSV sheet
   | gifts(year: Year, sheet: cli.FileOrDash, Recording)  // record gifts from that harvest
+  | replies(year: Int, sheet: cli.FileOrDash, Recording)  // record who's coming to the fair
   | status(Listing)  // list the varieties that are at risk, unknown or lost
   | variety(name: Text)  // show the history of one variety
   | fair(Printing)  // suggest gifts for the next seed fair
@@ -128,6 +129,13 @@ fn run(options: Options) -> Text {
       storage.change(
         path,
         (edit book) => recording.record_gifts(edit book, year, file, how.correct),
+      )
+    }
+    :replies(year, sheet, how) => {
+      file = read_sheet(sheet)
+      storage.change(
+        path,
+        (edit book) => recording.record_replies(edit book, year, file, how.correct),
       )
     }
     :status(listing) => {

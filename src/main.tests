@@ -35,6 +35,10 @@ fn harvest(year: Int, rows: Str) { _ = papa("harvest {year} -", "{harvest_column
 
 fn gifts(year: Int, rows: Str) { _ = papa("gifts {year} -", "from,to,variety,tubers\n{rows}") }
 
+const reply_columns = "family,coming,room"
+
+fn replies(year: Int, rows: Str) { _ = papa("replies {year} -", "{reply_columns}\n{rows}") }
+
 // Runs a test's commands on a machine whose book has the five families.
 fn with_families(scene: fn()) {
   scenarios.run(main, autostart: false, () => {
@@ -663,6 +667,89 @@ test "the fair's sheet can be recorded as it is" with scenarios {
   })
 }
 
+test "replies are counted, and the families that reported and haven't replied are named"
+    with scenarios {
+  with_families(() => {
+    harvest(2021, "Condori,Puka,9,,,\nQuispe,Puka,9,,,")
+    replies(2021, "Quispe,no,")
+    harvest(2022, "Quispe,Puka,40,10,,\nMamani,Ruki,0,,,\nHuaman,Ruki,5,,,")
+    reports = (papa("status --all"), papa("variety Puka"))
+    expect papa("replies 2022 -", "\u{feff}Room;Family;Coming\r\n0; yupanqui ;YES\r\n;;\r\n") == """
+      Recorded 1 reply for the fair after the 2022 harvest.
+      No reply yet: Huaman, Mamani, Quispe
+      """
+    expect papa("replies 2022 -", "{reply_columns}\nQuispe,No,\nMamani,yes,\nHuaman,yes,5000000000")
+      == "Recorded 3 replies for the fair after the 2022 harvest."
+    expect (papa("status --all"), papa("variety Puka")) == reports
+  })
+}
+
+test "a sheet of replies with a mistake is refused whole" with scenarios {
+  with_families(() => {
+    harvest(2022, "Quispe,Puka,40,10,,")
+    start = "{reply_columns}\nQuispe,no,\n"
+    expect refused("replies 2022 -", "{start}Apaza,yes,") == `row 3: no family is called "Apaza"`
+    expect refused("replies 2022 - --correct", "{start}QUISPE,no,")
+      == "row 3: Quispe is listed twice"
+    for coming in ["", "maybe", "y"] {
+      expect refused("replies 2022 -", "{start}Mamani,{coming},1")
+        == "row 3: coming must be yes or no, not \"{coming}\""
+    }
+
+    for room in ["-1", "1.5", "two"] {
+      expect refused("replies 2022 -", "{start}Mamani,no,{room}")
+        == "row 3: room must be blank or a whole number from 0, not \"{room}\""
+    }
+
+    expect refused("replies 2022 -", "{start}Mamani,\"yes\n\",1") == "row 3: {line_break}"
+    expect refused("replies 2022 -", "family,coming\nQuispe,no") == `the sheet has no "room" column`
+  })
+}
+
+test "a recorded reply changes only with --correct" with scenarios {
+  changed = "{reply_columns}\nQuispe,{each("no,0", "yes,1", "yes,")}"
+  with_families(() => {
+    harvest(2022, "Quispe,Puka,40,10,,")
+    replies(2022, "Quispe,yes,0\nMamani,no,")
+    before = read_file("potatoes.json")
+    replies(2022, "quispe,Yes,0")
+    expect read_file("potatoes.json") == before
+
+    expect refused("replies 2022 -", changed)
+      == "row 2: Quispe's reply is already recorded for 2022. To change it, add --correct"
+    _ = papa("replies 2022 - --correct", changed)
+    _ = papa("replies 2022 -", changed)
+  })
+}
+
+test "replies are only for the latest harvest" with scenarios {
+  with_families(() => {
+    sheet = "{reply_columns}\nQuispe,no,"
+    expect refused("replies 2022 -", sheet)
+      == "replies are for the latest harvest, and no harvest is recorded yet"
+    harvest(2021, "Quispe,Puka,40,10,,")
+    harvest(2022, "Quispe,Puka,40,10,,")
+    for year in [22, 2021, 2023, 9999] {
+      expect refused("replies {year} - --correct", sheet)
+        == "replies are for the latest harvest, which is 2022"
+    }
+  })
+}
+
+test "a family's replies are forgotten with it" with scenarios {
+  with_families(() => {
+    harvest(2021, "Quispe,Puka,40,10,,")
+    before = read_file("potatoes.json")
+    _ = papa("families -", "family,valley,altitude\nKispe,Lares,3900")
+    replies(2021, "Kispe,no,")
+    harvest(2022, "Quispe,Puka,40,10,,")
+    replies(2022, "Kispe,yes,1")
+    expect papa("forget family Kispe") == "Forgot Kispe."
+    _ = papa("forget harvest 2022 Quispe Puka")
+    expect read_file("potatoes.json") == before
+  })
+}
+
 test "a misspelled name or family can be forgotten without a trace" with scenarios {
   with_families(() => {
     harvest(2022, "Quispe,Puka,60,,,")
@@ -705,6 +792,15 @@ test "a book that was wrongly edited by hand is refused" with scenarios {
 
     write_file("potatoes.json", saved.replace(`["Huaman"]`, `["Waman"]`))
     expect refused("fair") == "the book can't be read: Puka is private to Waman, who isn't a member"
+
+    write_file("potatoes.json", saved)
+    replies(2022, "Huaman,no,")
+    replied = read_file("potatoes.json") else panic("it was just saved")
+    reply = `[2022,{"is_coming":false}]`
+    for slip in [`"Waman":[` + reply, `"Huaman":[[2022,{"is_coming":true}],` + reply] {
+      write_file("potatoes.json", replied.replace(`"Huaman":[` + reply, slip))
+      expect refused("fair").starts_with("the book can't be read")
+    }
   })
 }
 
@@ -738,6 +834,7 @@ table Change     | arguments: Str                           | input: Str {
   moved          | "families - --correct"                   | "family,valley,altitude\nQuispe,Pisac,3600"
   harvest        | "harvest 2022 -"                         | "family,variety,tubers,offered,fared\nQuispe,Puka,40,10,good"
   gifts          | "gifts 2021 -"                           | "from,to,variety,tubers\nQuispe,Mamani,Puka,5"
+  replies        | "replies 2021 -"                         | "family,coming,room\nCondori,no,\nMamani,yes,1"
   join           | "join Puka Yana --by Quispe --by Huaman" | ""
   split          | "split Puka Wila"                        | ""
   private        | "private Quispe Puka"                    | ""

@@ -1,7 +1,7 @@
 // Takes generated steps in both the program and the diary.
 import json
-import ./book { Book, Gift, Harvest, Home, Join }
-import ./diary { Diary, Family, Name, Report, Step }
+import ./book { Book, Gift, Harvest, Home, Join, Reply }
+import ./diary { Answer, Diary, Family, Name, Report, Season, Step }
 import ./forgetting
 import ./naming
 import ./privacy
@@ -52,6 +52,9 @@ fn carry_out(edit book: Book, step: Step, members: [Family]) -> Text {
       cells = "{gift.giver.text},{gift.receiver.text},{gift.name.name},{gift.tubers}"
       recording.record_gifts(edit book, gift.year, "from,to,variety,tubers\n{cells}", is_correction)
     }
+    :reply(year, family, answer, is_correction) => {
+      reply(edit book, year, family, answer, is_correction)
+    }
     :join(a, b) => naming.join(edit book, a.name, b.name, members.map(family => copy family.text))
     :split(a, b) => naming.split(edit book, a.name, b.name)
     :keep_private(family, name) => privacy.keep_private(edit book, family.text, name.name)
@@ -80,6 +83,18 @@ fn report(edit book: Book, row: Report, offer: Str, is_correction: Bool) -> Text
   recording.record_harvest(edit book, row.year, sheet, is_correction)
 }
 
+fn reply(
+  edit book: Book,
+  year: Season,
+  family: Family,
+  answer: Answer,
+  is_correction: Bool,
+) -> Text {
+  coming = if answer.is_coming { "yes" } else { "no" }
+  cells = "{family.text},{coming},{answer.room.map(room => "{room}") else ""}"
+  recording.record_replies(edit book, year, "family,coming,room\n{cells}", is_correction)
+}
+
 fn expect_same_records(book: Book, diary: Diary) {
   expect book.families == Map.of_pairs(diary.homes.map((family, place) => {
     (copy family.text, Home { valley: place.valley, altitude: place.altitude })
@@ -90,6 +105,12 @@ fn expect_same_records(book: Book, diary: Diary) {
     second: join.second.name,
     confirmed_by: join.by.map(family => copy family.text),
   })
+
+  expect book.replies.values().sum(years => years.size) == diary.replies.size
+  for (year, family), answer in diary.replies {
+    expect book.reply(family.text, year)
+      == Reply { is_coming: answer.is_coming, room: answer.room.map(room => room) }
+  }
 
   expect book.season() == diary.season().map(season => season)
   expect book.names.keys() == diary.names.map(name => copy name.name)

@@ -1,8 +1,8 @@
 // Copies the secretary's sheets into the book. Each function returns what to tell the secretary.
 // One that fails may have changed the book in part, so that book mustn't be saved.
 import ./book {
-  Book, Harvest, Home, Outcome, Year, max_altitude, max_tubers, same_gifts, same_harvests,
-  same_privacy,
+  Book, Harvest, Home, Outcome, Reply, Room, Year, max_altitude, max_tubers, same_gifts,
+  same_harvests, same_privacy,
 }
 import ./refusal { refusal }
 import ./sheet { Row }
@@ -214,6 +214,46 @@ pub fn record_gifts(edit book: Book, year: Year, file: [u8], is_correction: Bool
   } else {
     summary
   }
+}
+
+pub fn record_replies(edit book: Book, year: Int, file: [u8], is_correction: Bool) -> Text {
+  season = book.season()
+    else fail refusal("replies are for the latest harvest, and no harvest is recorded yet")
+  if year != season {
+    fail refusal("replies are for the latest harvest, which is {season}")
+  }
+
+  families = Spellings(book.families.keys())
+  var seen = Set<Text>()
+  sheet.each_row(file, ["family", "coming", "room"], [], row => {
+    family = member(families, row.name("family"))
+    if not seen.add(family) { fail refusal("{family} is listed twice") }
+    reply = Reply { is_coming: read_coming(row.text("coming")), room: read_room(row.text("room")) }
+    if not is_correction and book.reply(family, season) is some(was) and was != reply {
+      fail refusal("{family}'s reply is already recorded for {year}. To change it, add --correct")
+    }
+
+    book.set_reply(family, season, reply)
+  })
+
+  count = seen.size.with_noun("reply", "replies")
+  summary = "Recorded {count} for the fair after the {season} harvest."
+  silent = book.reporters(season).keys().filter(family => book.reply(family, season) is none)
+  if silent.is_empty() { summary } else { "{summary}\nNo reply yet: {silent.sorted().join(", ")}" }
+}
+
+fn read_coming(cell: Str) -> Bool {
+  match cell.lower_ascii() {
+    "yes" => true
+    "no" => false
+    else => fail refusal("coming must be yes or no, not \"{cell}\"")
+  }
+}
+
+fn read_room(cell: Str) -> Room? {
+  if cell.is_empty() { return none }
+  if cell.to_int() is some(room) and room >= 0 { return room }
+  fail refusal("room must be blank or a whole number from 0, not \"{cell}\"")
 }
 
 pub fn known_name(book: Book, typed: Str) -> Text { find_name(Spellings(book.names.keys()), typed) }
