@@ -71,7 +71,8 @@ a third of its tubers have gone since one of the three years before.
 A variety at risk gets up to two gifts a season, of at most 10 tubers each, from whoever has the most
 to spare. They go to families that reported and don't have it: first to a valley that lacks it, then
 to an altitude where it has done well, or else one near the plot where the giver grew that name at
-the latest harvest.
+the latest harvest. The fair is planned in two rounds, each in the list's order, so every variety has
+its turn at one gift before any gets a second.
 
 ## What's proved, and what's tested
 

@@ -4,7 +4,8 @@ import csv
 import ./book { Book, Year }
 import ./growing { Band, outcomes_by_band, tally, tips }
 import ./planning {
-  Fair, Suggestion, asked_of, open_harvests, respects_each_name, respects_givers, suggest,
+  Fair, Suggestion, asked_of, gifts_per_season, next_gift, open_harvests, respects_each_name,
+  respects_givers,
 }
 import ./survey { Risk, Survey, survey }
 import ./variety { Variety, is_whole, names_linked_to, varieties }
@@ -39,7 +40,7 @@ spec fn can_afford(book: Book, season: Year, family: Text, name: Text, asked: In
 }
 
 // Returns a plan for each variety that's at risk. The rarest come first, and get first choice of
-// the families.
+// the families, but every variety has its turn at one gift before any gets a second.
 fn plan_fair(book: Book, season: Year) -> List<Plan> {
   claim every plan in result {
     is_whole(book, plan.variety) and respects_givers(plan.gifts, plan.variety.records, season)
@@ -81,7 +82,13 @@ fn plan_fair(book: Book, season: Year) -> List<Plan> {
   var plans = blank_plans(book, season)
   spec blank = plans
   var fair = Fair { season, homes: book.families, reporters: book.reporters(season) }
-  for edit plan in plans { plan.gifts = suggest(plan.variety, plan.survey, edit fair) }
+  for _ in 0..gifts_per_season {
+    for edit plan in plans {
+      gift = next_gift(plan.variety, plan.survey, fair, plan.gifts) else continue
+      fair.received.increment(gift.receiver)
+      plan.gifts.push(gift)
+    }
+  }
 
   prove plans.size == blank.size
     and every i in 0..plans.size { plans[i].variety == blank[i].variety }

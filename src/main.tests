@@ -657,6 +657,27 @@ test "each gift of joined names goes near the plot of the name it's listed under
   })
 }
 
+test "every variety's first gift is planned before any second one" with scenarios {
+  with_families(() => {
+    _ = papa("families -", "family,valley,altitude\nApaza,Lares,3900")
+    harvest(2022, """
+      Mamani,Puka,40,20,,
+      Mamani,Wila,50,20,,
+      Quispe,Ruki,0,,,
+      Huaman,Ruki,0,,,
+      Apaza,Ruki,0,,,
+      """)
+
+    // These three are equally good, so they're taken in turn. The sheet still goes by variety.
+    expect papa("fair --csv").lines()[1..] == [
+      "Mamani,Apaza,Puka,10",
+      "Mamani,Quispe,Puka,10",
+      "Mamani,Huaman,Wila,10",
+      "Mamani,Apaza,Wila,10",
+    ]
+  })
+}
+
 test "the fair's sheet can be recorded as it is" with scenarios {
   with_families(() => {
     harvest(2022, "Quispe,\"=Ñawi, puka\",60,10,,\nMamani,Ruki,0,,,")

@@ -4,8 +4,8 @@ import ./growing { Band, outcomes_by_band, prospect }
 import ./survey { Survey }
 import ./variety { Variety }
 
-const handful = 10          // The most tubers in one gift.
-const gifts_per_season = 2  // Two, since a new planting may fail.
+const handful = 10              // The most tubers in one gift.
+pub const gifts_per_season = 2  // Two, since a new planting may fail.
 
 // `name` is the one that the giver offered these tubers under.
 pub data Suggestion { giver: Text, receiver: Text, name: Text, tubers: Int }
@@ -51,35 +51,39 @@ pub spec fn respects_each_name(gifts: [Suggestion], variety: Variety, season: Ye
   }
 }
 
-pub fn suggest(variety: Variety, found: Survey, edit fair: Fair) -> List<Suggestion> {
-  claim respects_givers(result, variety.records, fair.season)
-  claim respects_each_name(result, variety, fair.season)
-  claim identical(fair, Fair { ..old fair, received: fair.received })
+// Returns one more gift, after those that are planned, if the variety is due one and it can be
+// made.
+pub fn next_gift(
+  variety: Variety,
+  found: Survey,
+  fair: Fair,
+  planned: [Suggestion],
+) -> Suggestion? {
+  claim if result is some(gift) and respects_givers(planned, variety.records, fair.season) {
+    respects_givers(planned + [gift], variety.records, fair.season)
+  }
+
+  claim if result is some(gift) and respects_each_name(planned, variety, fair.season) {
+    respects_each_name(planned + [gift], variety, fair.season)
+  }
 
   // A family that didn't report, or that keeps this variety private, isn't given any either.
-  claim every gift in result {
+  claim if result is some(gift) {
     fair.reporters.has(gift.receiver) and not variety.records.private_to.has(gift.receiver)
   }
 
-  records = variety.records
+  if planned.size >= gifts_due(variety.records, found, fair.season) { return none }
   offers = find_offers(variety, fair.season)
-  recorded = records.gifts.count(gift => gift.year >= fair.season)
-  wanted = max(gifts_per_season - recorded, if found.valleys.size == 1 { 1 } else { 0 })
+  offer = try offers.max_by(each => left_of(each, variety, fair.season, planned))
+  tubers = min(left_of(offer, variety, fair.season, planned), handful)
+  if tubers <= 0 { return none }
+  receiver = try choose_receiver(variety.records, found, fair, planned, offer.altitude)
+  Suggestion { giver: offer.family, receiver, name: offer.name, tubers }
+}
 
-  var gifts = List<Suggestion>()
-  while gifts.size < wanted {
-    invariant respects_givers(gifts, records, fair.season)
-    invariant respects_each_name(gifts, variety, fair.season)
-
-    offer = offers.max_by(each => left_of(each, variety, fair.season, gifts)) else break
-    tubers = min(left_of(offer, variety, fair.season, gifts), handful)
-    if tubers <= 0 { break }
-    receiver = choose_receiver(records, found, fair, gifts, offer.altitude) else break
-    fair.received.increment(receiver)
-    gifts.push(Suggestion { giver: offer.family, receiver, name: offer.name, tubers })
-  }
-
-  gifts
+fn gifts_due(records: Records, found: Survey, season: Year) -> Int {
+  recorded = records.gifts.count(gift => gift.year >= season)
+  max(gifts_per_season - recorded, if found.valleys.size == 1 { 1 } else { 0 })
 }
 
 // `altitude` is that of the plot where these tubers grew.

@@ -6,10 +6,16 @@ fn new_fair() -> Fair {
   Fair { season: 2022, homes: homes(), reporters: Set.of(homes().keys()) }
 }
 
+// Plans every gift of one variety.
 fn plan_at(edit fair: Fair, records: Records) -> Text {
-  suggest(puka(records), survey(puka(records), homes(), 2022), edit fair)
-    .map(gift => "{gift.giver} to {gift.receiver} {gift.tubers}")
-    .join(", ")
+  found = survey(puka(records), homes(), 2022)
+  var gifts = List<Suggestion>()
+  while next_gift(puka(records), found, fair, gifts) is some(gift) {
+    fair.received.increment(gift.receiver)
+    gifts.push(gift)
+  }
+
+  gifts.map(gift => "{gift.giver} to {gift.receiver} {gift.tubers}").join(", ")
 }
 
 fn plan(harvests: [Harvest], gifts: [Gift] = [], private_to: [Text] = []) -> Text {
