@@ -74,6 +74,11 @@ to an altitude where it has done well, or else one near the plot where the giver
 the latest harvest. The fair is planned in two rounds, each in the list's order, so every variety has
 its turn at one gift before any gets a second.
 
+A family that isn't coming neither gives nor receives, and one with no room left doesn't receive. Each
+suggested gift takes a place of its receiver's room. So does each variety that the family has been given
+since the latest harvest, unless it had tubers of it then. A family with no reply is coming, with no
+limit. Replies count only while their harvest is the latest, and only for planning the fair.
+
 ## What's proved, and what's tested
 
 Proved, for any records:

@@ -318,3 +318,21 @@ fn Diary.counted(self, family: Family, names: [Name], year: Int) -> Int? {
 pub fn Diary.has_reported(self, family: Family) -> Bool {
   @reports.any(each => each.family == family and @season() == each.year)
 }
+
+fn Diary.answer(self, family: Family) -> Answer {
+  season = @season() else panic("there's no harvest")
+  @replies.get((season, family)) else Answer { is_coming: true, room: none }
+}
+
+pub fn Diary.is_coming(self, family: Family) -> Bool { @answer(family).is_coming }
+
+// The family is coming, and could plant one more variety after those gifts.
+pub fn Diary.can_take(self, family: Family, planned: [Handover]) -> Bool {
+  taken = planned.count(gift => gift.receiver == family) + @varieties().count(name => {
+    (_, counted, _, received) = @accounts(family, name)
+    received > 0 and counted == 0
+  })
+
+  room = @answer(family).room else return @is_coming(family)
+  @is_coming(family) and taken < room
+}

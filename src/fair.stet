@@ -1,6 +1,7 @@
 // The list of gifts for the next seed fair. Everyone sees it, so it says nothing about a family's
 // private varieties, and gives no totals.
 import csv
+import ./attendance { absentees, room_left }
 import ./book { Book, Year }
 import ./growing { Band, outcomes_by_band, tally, tips }
 import ./planning {
@@ -81,7 +82,14 @@ fn plan_fair(book: Book, season: Year) -> List<Plan> {
 
   var plans = blank_plans(book, season)
   spec blank = plans
-  var fair = Fair { season, homes: book.families, reporters: book.reporters(season) }
+  var fair = Fair {
+    season,
+    homes: book.families,
+    reporters: book.reporters(season),
+    absent: absentees(book, season),
+    room: room_left(book, season),
+  }
+
   for _ in 0..gifts_per_season {
     for edit plan in plans {
       gift = next_gift(plan.variety, plan.survey, fair, plan.gifts) else continue

@@ -1,7 +1,7 @@
 // Checks the fair against the diary, after generated histories.
 import json
 import ./book { Outcome }
-import ./diary { Count, Diary, Family, Handover, Name, Report, Season, Step }
+import ./diary { Answer, Count, Diary, Family, Handover, Name, Report, Season, Step }
 import ./playing { play, take_step }
 
 fn sheet_gifts(book: Book, season: Season) -> List<Handover> {
@@ -98,16 +98,20 @@ test "a variety in one valley is sent to another whenever it can be" (steps: Lis
     for family in Family.all {
       (_, counted, given, received) = diary.accounts(family, name)
       if counted + received > given { valleys.add(diary.valley(family)) }
-      if can_spare(diary, family, name, []) and not diary.is_private(family, name) {
+      if can_spare(diary, family, name, [])
+          and not diary.is_private(family, name)
+          and diary.is_coming(family) {
         has_giver = true
       }
     }
 
+    others = sheet_gifts(book, season).filter(gift => not diary.same(gift.name, name))
     has_receiver = diary.reports.any(each => {
       each.year == season
         and not valleys.has(diary.valley(each.family))
         and not diary.may_have(each.family, name)
         and not diary.is_private(each.family, name)
+        and diary.can_take(each.family, others)
     })
 
     if valleys.size == 1 and has_giver and has_receiver {
@@ -135,20 +139,109 @@ test "a variety at risk gets its two gifts, unless nobody can give or take one" 
   season = diary.season() else return
   for name in diary.varieties().filter(each => not expected_reasons(diary, each).is_empty()) {
     gifts = sheet_gifts(book, season).filter(gift => diary.same(gift.name, name))
-    made = diary.gifts.count(gift => diary.same(gift.name, name) and gift.year >= season)
-    wanted = max(2 - made, if diary.valleys(name).size == 1 { 1 } else { 0 })
+    wanted = gifts_wanted(diary, name)
     expect gifts.size <= wanted
     expect Set.of(gifts.map(gift => gift.receiver)).size == gifts.size
 
-    open = Family.all.filter(family => not diary.is_private(family, name))
+    open =
+      Family.all.filter(family => diary.is_coming(family) and not diary.is_private(family, name))
     has_giver = open.any(family => can_spare(diary, family, name, gifts))
     has_receiver = open.any(family => {
       diary.has_reported(family)
         and not diary.may_have(family, name)
         and not gifts.any(gift => gift.receiver == family)
+        and diary.can_take(family, sheet_gifts(book, season))
     })
 
     if has_giver and has_receiver { expect gifts.size == wanted }
+  }
+}
+
+// A busier fair than most histories make: every family has reported, three have something to offer,
+// and then some reply.
+data Gathering { steps: List<Step>, answers: [Answer?; 4] }
+
+fn Gathering.play(self) -> (Book, Diary) {
+  start: List<Step> = [
+    :report(Report { year: 2022, family: :yupanqui, name: :yana, kept: 25, offered: 15 }, true),
+    :report(Report { year: 2022, family: :mamani, name: :wila, kept: 16, offered: 12 }, true),
+    :run_out(2022, :huaman, :puka),
+  ]
+  var (book, diary) = play(start + @steps)
+  for at, family in Family.all {
+    if diary.season() is some(season) and @answers[at] is some(answer) {
+      take_step(edit book, edit diary, :reply(season, family, answer, true))
+    }
+  }
+
+  (book, diary)
+}
+
+// The families that today's rules would let take the variety, if they came and had room.
+fn takers(diary: Diary, name: Name) -> List<Family> {
+  Family.all.filter(family => {
+    diary.has_reported(family)
+      and not diary.may_have(family, name)
+      and not diary.is_private(family, name)
+  })
+}
+
+// The families that could be asked for some after those gifts, if they came.
+fn sparers(diary: Diary, name: Name, planned: [Handover]) -> List<Family> {
+  Family.all.filter(family => {
+    can_spare(diary, family, name, planned) and not diary.is_private(family, name)
+  })
+}
+
+fn gifts_wanted(diary: Diary, name: Name) -> Int {
+  season = diary.season() else panic("there's no harvest")
+  made = diary.gifts.count(gift => diary.same(gift.name, name) and gift.year >= season)
+  max(2 - made, if diary.valleys(name).size == 1 { 1 } else { 0 })
+}
+
+fn listed_varieties(diary: Diary) -> List<Name> {
+  diary.varieties()
+    .filter(name => not expected_reasons(diary, name).is_empty())
+    .sorted_by(name => (diary.tubers(name), expected_title(diary, name)))
+}
+
+test "in two rounds, each variety gets a gift just when those who come can give and plant it" (
+  gathering: Gathering,
+) {
+  (book, diary) = gathering.play()
+  season = diary.season() else return
+  gifts = sheet_gifts(book, season)
+  var planned = List<Handover>()
+  for round in 0..2 {
+    for name in listed_varieties(diary) {
+      own = gifts.filter(gift => diary.same(gift.name, name))
+      givers = sparers(diary, name, planned).filter(family => diary.is_coming(family))
+      receivers = takers(diary, name).filter(family => {
+        diary.can_take(family, planned)
+          and not own.first_items(round).any(gift => gift.receiver == family)
+      })
+
+      if round < gifts_wanted(diary, name) and not givers.is_empty() and not receivers.is_empty() {
+        expect own.get(round) is some(gift)
+          and givers.has(gift.giver)
+          and receivers.has(gift.receiver)
+        planned.push(own[round])
+      }
+    }
+  }
+
+  expect planned.size == gifts.size
+}
+
+test "once the fair's gifts are recorded, nobody has more new varieties than it had room for" (
+  gathering: Gathering,
+) {
+  var (book, diary) = gathering.play()
+  season = diary.season() else return
+  gifts = sheet_gifts(book, season)
+  for gift in gifts {
+    expect diary.is_coming(gift.giver) and diary.can_take(gift.receiver, [])
+    take_step(edit book, edit diary, :give(gift, false))
   }
 }
 
@@ -211,9 +304,7 @@ test "the printed list has the sheet's gifts, and just the open names, results a
   (book, diary) = play(steps)
   season = diary.season() else return
   gifts = sheet_gifts(book, season)
-  at_risk = diary.varieties()
-    .filter(name => not expected_reasons(diary, name).is_empty())
-    .sorted_by(name => (diary.tubers(name), expected_title(diary, name)))
+  at_risk = listed_varieties(diary)
   expect gifts.all(gift => at_risk.any(name => diary.same(name, gift.name)))
 
   count = gifts.size.with_noun("gift", "gifts")

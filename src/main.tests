@@ -678,6 +678,64 @@ test "every variety's first gift is planned before any second one" with scenario
   })
 }
 
+fn suggested() -> List<Text> { papa("fair --csv").lines()[1..].map(line => copy line) }
+
+test "a family that isn't coming neither gives nor receives, though `gifts` lets it"
+    with scenarios {
+  with_families(() => {
+    harvest(2022, "Quispe,Puka,60,14,,\nHuaman,Puka,80,30,,\nMamani,Ruki,0,,,\nCondori,Ruki,0,,,")
+    expect suggested() == ["Huaman,Mamani,Puka,10", "Huaman,Condori,Puka,10"]
+
+    // Yupanqui is coming, but didn't report.
+    replies(2022, "Huaman,no,\nMamani,no,5\nYupanqui,yes,\nQuispe,yes,0")
+    expect suggested() == ["Quispe,Condori,Puka,10"]
+    gifts(2022, "Huaman,Mamani,Puka,5\nHuaman,Quispe,Ruki,5")
+  })
+}
+
+test "scarce room goes to two varieties before one gets a second gift" with scenarios {
+  with_families(() => {
+    harvest(2022, "Quispe,Puka,40,20,,\nQuispe,Wila,50,20,,\nMamani,Ruki,0,,,\nCondori,Ruki,0,,,")
+    replies(2022, "Mamani,yes,1\nCondori,yes,1")
+    expect suggested() == ["Quispe,Mamani,Puka,10", "Quispe,Condori,Wila,10"]
+  })
+}
+
+test "each new variety that a family has been given takes one place of its room" with scenarios {
+  // What Mamani reported in 2022, and how many places the gifts of Wila and Yana then take.
+  (row, places) = each(("Ruki,0", 1), ("Wila,0", 1), ("Wila,3", 0), ("Sani,3", 0))
+  with_families(() => {
+    harvest(
+      2021,
+      "Mamani,Wila,9,,,\nQuispe,Wila,90,,,\nHuaman,Yana,90,,,\nCondori,Sani,9,,,\nQuispe,Maki,9,,,",
+    )
+    gifts(2021, "Quispe,Mamani,Maki,2")
+    harvest(2022, "Quispe,Puka,40,10,,\nMamani,{row},,,")
+    _ = papa("join Wila Yana --by Quispe --by Huaman")
+    _ = papa("join Wila Sani --by Quispe --by Condori")
+    gifts(2022, "Quispe,Mamani,Wila,5\nHuaman,Mamani,Yana,5")
+    replies(2022, "Mamani,yes,{places}")
+    expect suggested() == []
+    _ = papa("replies 2022 - --correct", "{reply_columns}\nMamani,yes,{places + 1}")
+    expect suggested() == ["Quispe,Mamani,Puka,10"]
+  })
+}
+
+test "replies count only while their harvest is the latest" with scenarios {
+  with_families(() => {
+    rows = "Quispe,Puka,40,10,,\nMamani,Ruki,0,,,"
+    harvest(2021, rows)
+    replies(2021, "Quispe,no,\nMamani,yes,0")
+    harvest(2022, rows)
+    expect suggested() == ["Quispe,Mamani,Puka,10"]
+
+    replies(2022, "Quispe,yes,\nMamani,yes,")
+    _ = papa("forget harvest 2022 Quispe Puka")
+    _ = papa("forget harvest 2022 Mamani Ruki")
+    expect suggested() == []
+  })
+}
+
 test "the fair's sheet can be recorded as it is" with scenarios {
   with_families(() => {
     harvest(2022, "Quispe,\"=Ñawi, puka\",60,10,,\nMamani,Ruki,0,,,")

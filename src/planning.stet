@@ -15,7 +15,15 @@ pub data Fair {
   season: Year,
   homes: Map<Text, Home>,
   reporters: Set<Text>,
+  absent: Set<Text> = Set(),
+  room: Map<Text, Int> = Map(),      // How many gifts each family that has a limit can take in all.
   received: Map<Text, Int> = Map(),  // How many gifts each family is down for so far.
+}
+
+fn Fair.can_take_one(self, family: Str) -> Bool {
+  if @absent.has(family) { return false }
+  room = @room.get(family) else return true
+  (@received.get(family) else 0) < room
 }
 
 pub spec fn asked_of(gifts: [Suggestion], family: Text) -> Int {
@@ -73,7 +81,7 @@ pub fn next_gift(
   }
 
   if planned.size >= gifts_due(variety.records, found, fair.season) { return none }
-  offers = find_offers(variety, fair.season)
+  offers = find_offers(variety, fair.season).filter(offer => not fair.absent.has(offer.family))
   offer = try offers.max_by(each => left_of(each, variety, fair.season, planned))
   tubers = min(left_of(offer, variety, fair.season, planned), handful)
   if tubers <= 0 { return none }
@@ -142,7 +150,8 @@ fn choose_receiver(
   }
 
   candidates = fair.reporters.keys().filter(family => {
-    not found.stock.has(family)
+    fair.can_take_one(family)
+      and not found.stock.has(family)
       and not found.unknown.has(family)
       and not records.private_to.has(family)
       and not planned.any(gift => gift.receiver == family)
