@@ -79,6 +79,9 @@ suggested gift takes a place of its receiver's room. So does each variety that t
 since the latest harvest, unless it had tubers of it then. A family with no reply is coming, with no
 limit. Replies count only while their harvest is the latest, and only for planning the fair.
 
+If a variety is due a gift, and the only families that could be asked for any aren't coming, the list
+ends by naming them, so that the seed can be fetched.
+
 ## What's proved, and what's tested
 
 Proved, for any records:

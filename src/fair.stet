@@ -5,8 +5,8 @@ import ./attendance { absentees, room_left }
 import ./book { Book, Year }
 import ./growing { Band, outcomes_by_band, tally, tips }
 import ./planning {
-  Fair, Suggestion, asked_of, gifts_per_season, next_gift, open_harvests, respects_each_name,
-  respects_givers,
+  Fair, Suggestion, absent_givers, asked_of, gifts_per_season, next_gift, open_harvests,
+  respects_each_name, respects_givers,
 }
 import ./survey { Risk, Survey, survey }
 import ./variety { Variety, is_whole, names_linked_to, varieties }
@@ -152,10 +152,14 @@ pub fn fair_list(book: Book, season: Year) -> Text {
   plans = plan_fair(book, season)
   gift_count = plans.sum(plan => plan.gifts.size).with_noun("gift", "gifts")
   var parts: List<Text> = ["Seed fair after the {season} harvest: {gift_count} suggested."]
-  var left_out = List<Text>()
+  absent = absentees(book, season)
+  var left_out = List<Text>(), to_fetch = List<Text>()
   for plan in plans {
+    givers = absent_givers(plan.variety, plan.survey, season, absent)
     if not plan.gifts.is_empty() {
       parts.push(plan_lines(book, plan).join("\n  "))
+    } else if not givers.is_empty() {
+      to_fetch.push("{open_title(book, plan.variety)}: {givers.sorted().join(", ")}")
     } else if plan.survey.stock.any(
       (family, _) => not plan.variety.records.private_to.has(family)
     ) {
@@ -165,6 +169,10 @@ pub fn fair_list(book: Book, season: Year) -> Text {
 
   if not left_out.is_empty() {
     parts.push("At risk, with no gift to suggest: {left_out.join(", ")}")
+  }
+
+  if not to_fetch.is_empty() {
+    parts.push("Only families that aren't coming can spare:\n  {to_fetch.join("\n  ")}")
   }
 
   parts.join("\n\n")

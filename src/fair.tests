@@ -157,9 +157,20 @@ test "a variety at risk gets its two gifts, unless nobody can give or take one" 
   }
 }
 
+// A reply from each family, or none.
+type Answers = [Answer?; 4]
+
+fn record_answers(edit book: Book, edit diary: Diary, answers: Answers) {
+  season = diary.season() else return
+  for at, family in Family.all {
+    answer = answers[at] else continue
+    take_step(edit book, edit diary, :reply(season, family, answer, true))
+  }
+}
+
 // A busier fair than most histories make: every family has reported, three have something to offer,
 // and then some reply.
-data Gathering { steps: List<Step>, answers: [Answer?; 4] }
+data Gathering { steps: List<Step>, answers: Answers }
 
 fn Gathering.play(self) -> (Book, Diary) {
   start: List<Step> = [
@@ -168,12 +179,7 @@ fn Gathering.play(self) -> (Book, Diary) {
     :run_out(2022, :huaman, :puka),
   ]
   var (book, diary) = play(start + @steps)
-  for at, family in Family.all {
-    if diary.season() is some(season) and @answers[at] is some(answer) {
-      take_step(edit book, edit diary, :reply(season, family, answer, true))
-    }
-  }
-
+  record_answers(edit book, edit diary, @answers)
   (book, diary)
 }
 
@@ -297,11 +303,20 @@ fn expected_tips(diary: Diary, name: Name, givers: [Family]) -> Text {
   lines
 }
 
-// The gifts are the sheet's, which the tests above judge. All the rest comes from the diary.
 test "the printed list has the sheet's gifts, and just the open names, results and tips" (
   steps: List<Step>,
 ) {
   (book, diary) = play(steps)
+  expect_list(book, diary)
+}
+
+test "the printed list says whose seed could be fetched" (gathering: Gathering) {
+  (book, diary) = gathering.play()
+  expect_list(book, diary)
+}
+
+// The gifts are the sheet's, which the tests above judge. All the rest comes from the diary.
+fn expect_list(book: Book, diary: Diary) {
   season = diary.season() else return
   gifts = sheet_gifts(book, season)
   at_risk = listed_varieties(diary)
@@ -309,13 +324,17 @@ test "the printed list has the sheet's gifts, and just the open names, results a
 
   count = gifts.size.with_noun("gift", "gifts")
   var expected = "Seed fair after the {season} harvest: {count} suggested.", left_out = List<Text>()
+  var to_fetch = ""
   for name in at_risk {
+    givers = if gifts_wanted(diary, name) > 0 { sparers(diary, name, []) } else { [] }
     own = gifts.filter(gift => diary.same(name, gift.name))
     title = expected_title(diary, name)
     if not own.is_empty() {
       expected.add("\n\n{title} ({expected_reasons(diary, name).join(", ")})")
       for gift in own { expected.add(expected_gift(diary, gift)) }
       expected.add(expected_tips(diary, name, own.map(gift => gift.giver)))
+    } else if givers.size > 0 and not givers.any(family => diary.is_coming(family)) {
+      to_fetch.add("\n  {title}: {givers.map(family => family.text).sorted().join(", ")}")
     } else if Family.all.any(
       each => diary.stock(each, name) > 0 and not diary.is_private(each, name)
     ) {
@@ -327,6 +346,10 @@ test "the printed list has the sheet's gifts, and just the open names, results a
     expected.add("\n\nAt risk, with no gift to suggest: {left_out.join(", ")}")
   }
 
+  if to_fetch != "" {
+    expected.add("\n\nOnly families that aren't coming can spare:{to_fetch}")
+  }
+
   expect fair_list(book, season) == expected
 }
 
@@ -336,9 +359,11 @@ fn all_that_is_public(book: Book, season: Season) -> (Text, Text) {
 
 test "the fair can't tell what a private family offered, advised or saw" (
   steps: List<Step>,
+  answers: Answers,
   other: Report,
 ) {
   var (book, diary) = play(steps)
+  record_answers(edit book, edit diary, answers)
   take_step(edit book, edit diary, :keep_private(other.family, other.name))
   season = diary.season() else return
   before = all_that_is_public(book, season)
@@ -358,8 +383,13 @@ test "the fair can't tell what a private family offered, advised or saw" (
   }
 }
 
-test "the fair can't tell how a private name is spelled" (steps: List<Step>, name: Name) {
+test "the fair can't tell how a private name is spelled" (
+  steps: List<Step>,
+  answers: Answers,
+  name: Name,
+) {
   var (book, diary) = play(steps)
+  record_answers(edit book, edit diary, answers)
   for row in diary.reports.filter(each => each.name == name) {
     take_step(edit book, edit diary, :keep_private(row.family, name))
   }

@@ -736,6 +736,40 @@ test "replies count only while their harvest is the latest" with scenarios {
   })
 }
 
+test "the list ends with the seed that only absent families can spare" with scenarios {
+  with_families(() => {
+    harvest(2022, """
+      Quispe,Maki,20,5,,
+      Quispe,Sani,10,5,,
+      Huaman,Sani,10,5,,
+      Condori,Ruki,1,1,,
+      Huaman,Yana,12,5,,
+      Mamani,Yana,12,5,,
+      Quispe,Wila,9,4,,
+      Mamani,Sunqu,8,4,,
+      Huaman,Wila,6,3,,
+      Quispe,Puka,25,10,,
+      """)
+    _ = papa("join Maki Sani --by Quispe --by Huaman")
+    _ = papa("join Wila Sunqu --by Quispe --by Mamani")
+    _ = papa("private Mamani Sunqu")
+    _ = papa("private Huaman Wila")
+    gifts(2022, "Quispe,Mamani,Puka,1\nQuispe,Condori,Puka,1")
+    replies(2022, "Quispe,no,\nHuaman,no,\nCondori,no,\nMamani,yes,0")
+
+    // Nobody can spare Ruki, Mamani could bring Yana, and Puka has had its two gifts.
+    expect papa("fair") == """
+      Seed fair after the 2022 harvest: 0 gifts suggested.
+
+      At risk, with no gift to suggest: Ruki, Yana, Puka
+
+      Only families that aren't coming can spare:
+        Wila: Quispe
+        Maki = Sani: Huaman, Quispe
+      """
+  })
+}
+
 test "the fair's sheet can be recorded as it is" with scenarios {
   with_families(() => {
     harvest(2022, "Quispe,\"=Ñawi, puka\",60,10,,\nMamani,Ruki,0,,,")

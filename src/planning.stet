@@ -89,6 +89,20 @@ pub fn next_gift(
   Suggestion { giver: offer.family, receiver, name: offer.name, tubers }
 }
 
+// The families that could be asked for the variety, if it's due a gift and none of them is coming.
+pub fn absent_givers(
+  variety: Variety,
+  found: Survey,
+  season: Year,
+  absent: Set<Text>,
+) -> List<Text> {
+  if gifts_due(variety.records, found, season) == 0 { return [] }
+  givers = find_offers(variety, season)
+    .filter(offer => left_of(offer, variety, season, []) > 0)
+    .map(offer => offer.family)
+  if givers.all(family => absent.has(family)) { Set.of(givers).keys() } else { [] }
+}
+
 fn gifts_due(records: Records, found: Survey, season: Year) -> Int {
   recorded = records.gifts.count(gift => gift.year >= season)
   max(gifts_per_season - recorded, if found.valleys.size == 1 { 1 } else { 0 })
