@@ -44,6 +44,7 @@ The records are kept in potatoes.json, or in the file that `--book FILE` names. 
 | `status` | Lists the varieties that are at risk, unknown or lost. `--all` adds the secure ones. |
 | `variety NAME` | Shows one variety's families, harvests, results by altitude, gifts and tips. |
 | `fair` | Suggests gifts. With `--csv`, it prints them as a sheet. |
+| `slips`, `slips FAMILY` | Prints the same gifts as a slip for each family, by valley, or for just that one: what to bring, and what to take home, with its results and tips. |
 | `join NAME OTHER --by FAMILY --by FAMILY` | Makes two names one variety. A family that has grown the first name has to confirm it, and so does another that has grown the second. `split NAME OTHER` undoes it. |
 | `private FAMILY VARIETY` | Keeps a variety private, under all its names, year after year. |
 | `share FAMILY VARIETY` | Ends privacy under that one name. A joined variety stays private until the family has shared each name that it keeps private, and `share` lists those that are left. |

@@ -13,7 +13,7 @@ import ./variety { Variety, is_whole, names_linked_to, varieties }
 
 const tips_shown = 3
 
-data Plan { variety: Variety, survey: Survey, gifts: List<Suggestion> }
+pub data Plan { variety: Variety, survey: Survey, gifts: List<Suggestion> }
 
 spec fn plans_for(plans: [Plan], name: Text) -> Int {
   plans.count(plan => plan.variety.names.has(name))
@@ -42,7 +42,7 @@ spec fn can_afford(book: Book, season: Year, family: Text, name: Text, asked: In
 
 // Returns a plan for each variety that's at risk. The rarest come first, and get first choice of
 // the families, but every variety has its turn at one gift before any gets a second.
-fn plan_fair(book: Book, season: Year) -> List<Plan> {
+pub fn plan_fair(book: Book, season: Year) -> List<Plan> {
   claim every plan in result {
     is_whole(book, plan.variety) and respects_givers(plan.gifts, plan.variety.records, season)
   }
@@ -193,18 +193,6 @@ pub fn fair_sheet(book: Book, season: Year) -> Text {
 }
 
 fn plan_lines(book: Book, plan: Plan) -> List<Text> {
-  // Neither tips nor results are taken from a family that keeps the variety private.
-  spec private_to = plan.variety.records.private_to
-  claim before tips(shown) {
-    every harvest in shown { not private_to.has(harvest.family) }
-  }
-
-  claim before outcomes_by_band(shown) {
-    every harvest in shown { not private_to.has(harvest.family) }
-  }
-
-  harvests = open_harvests(plan.variety.records)
-  outcomes = outcomes_by_band(harvests)
   reasons = plan.survey.state.risks().map(reason).join(", ")
   var lines: List<Text> = ["{open_title(book, plan.variety)} ({reasons})"]
   for gift in plan.gifts {
@@ -212,15 +200,34 @@ fn plan_lines(book: Book, plan: Plan) -> List<Text> {
     home = book.families[gift.receiver]
     receiver = "{gift.receiver} ({home.valley}, {home.altitude} m)"
     lines.push("{giver} gives {gift.tubers} {gift.name} to {receiver}")
-
-    band = Band.of(home.altitude)
-    results = if outcomes.get(band) is some(known) { tally(known) } else { "none yet" }
-    lines.push("  Results at {band.label()}: {results}")
+    lines.push("  {results_line(book, plan, gift)}")
   }
 
-  givers_first =
-    tips(harvests).sorted_by(tip => not plan.gifts.any(gift => gift.giver == tip.family))
-  lines + givers_first.first_items(tips_shown).map(tip => "Tip from {tip.line()}")
+  lines + tip_lines(plan)
+}
+
+// How the variety has fared at the receiver's altitude.
+pub fn results_line(book: Book, plan: Plan, gift: Suggestion) -> Text {
+  // No result is taken from a family that keeps the variety private.
+  claim before outcomes_by_band(shown) {
+    every harvest in shown { not plan.variety.records.private_to.has(harvest.family) }
+  }
+
+  outcomes = outcomes_by_band(open_harvests(plan.variety.records))
+  band = Band.of(book.families[gift.receiver].altitude)
+  results = if outcomes.get(band) is some(known) { tally(known) } else { "none yet" }
+  "Results at {band.label()}: {results}"
+}
+
+pub fn tip_lines(plan: Plan) -> List<Text> {
+  // No tip is taken from a family that keeps the variety private.
+  claim before tips(shown) {
+    every harvest in shown { not plan.variety.records.private_to.has(harvest.family) }
+  }
+
+  givers_first = tips(open_harvests(plan.variety.records))
+    .sorted_by(tip => not plan.gifts.any(gift => gift.giver == tip.family))
+  givers_first.first_items(tips_shown).map(tip => "Tip from {tip.line()}")
 }
 
 fn reason(risk: Risk) -> Text {

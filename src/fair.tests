@@ -3,6 +3,7 @@ import json
 import ./book { Outcome }
 import ./diary { Answer, Count, Diary, Family, Handover, Name, Report, Season, Step }
 import ./playing { play, take_step }
+import ./slips { all_slips, slips_for }
 
 fn sheet_gifts(book: Book, season: Season) -> List<Handover> {
   csv.rows(fair_sheet(book, season), ',')[1..].map(row => Handover {
@@ -266,20 +267,23 @@ fn expected_title(diary: Diary, name: Name) -> Text {
   diary.names_of(name).filter(each => is_open_name(diary, each)).map(each => each.name).join(" = ")
 }
 
-fn expected_gift(diary: Diary, gift: Handover) -> Text {
-  home = diary.homes[gift.receiver]
-  low = home.altitude / 200 * 200
+fn expected_results(diary: Diary, gift: Handover) -> Text {
+  low = diary.homes[gift.receiver].altitude / 200 * 200
   nearby = open_reports(diary, gift.name).filter(each => low <= each.altitude() < low + 200)
   results = Outcome.all.filter_map(outcome => {
     times = nearby.count(each => each.fared == outcome)
     if times > 0 { some("{times} {outcome.name}") } else { none }
   })
 
+  "\n    Results at {low}-{low + 199} m: "
+    + if results.is_empty() { "none yet" } else { results.join(", ") }
+}
+
+fn expected_gift(diary: Diary, gift: Handover) -> Text {
+  home = diary.homes[gift.receiver]
   giver = "{gift.giver.text} ({diary.valley(gift.giver)})"
   receiver = "{gift.receiver.text} ({home.valley}, {home.altitude} m)"
-  "\n  {giver} gives {gift.tubers} {gift.name.name} to {receiver}"
-    + "\n    Results at {low}-{low + 199} m: "
-    + if results.is_empty() { "none yet" } else { results.join(", ") }
+  "\n  {giver} gives {gift.tubers} {gift.name.name} to {receiver}" + expected_results(diary, gift)
 }
 
 fn expected_tips(diary: Diary, name: Name, givers: [Family]) -> Text {
@@ -353,8 +357,50 @@ fn expect_list(book: Book, diary: Diary) {
   expect fair_list(book, season) == expected
 }
 
-fn all_that_is_public(book: Book, season: Season) -> (Text, Text) {
-  (fair_list(book, season), fair_sheet(book, season))
+fn expected_slip(diary: Diary, gifts: [Handover], family: Family) -> Text? {
+  first = try gifts.first_where(gift => gift.giver == family or gift.receiver == family)
+  var slip = "{family.text} ({diary.valley(family)}), for the fair after the {first.year} harvest"
+  var names = List<Name>()
+  for gift in gifts {
+    if gift.giver == family { names.push_unique(gift.name) }
+  }
+
+  for name in names {
+    own = gifts.filter(gift => gift.giver == family and gift.name == name)
+    shares =
+      own.map(gift => "{gift.tubers} for {gift.receiver.text} ({diary.valley(gift.receiver)})")
+    slip.add("\n  Bring {own.sum(gift => gift.tubers)} {name.name}: {shares.join(", ")}")
+  }
+
+  for gift in gifts.filter(each => each.receiver == family) {
+    giver = "{gift.giver.text} ({diary.valley(gift.giver)})"
+    givers = gifts.filter(each => diary.same(each.name, gift.name)).map(each => each.giver)
+    slip.add("\n  Take home {gift.tubers} {gift.name.name} from {giver}")
+    slip.add(expected_results(diary, gift))
+    slip.add(expected_tips(diary, gift.name, givers).replace("\n", "\n  "))
+  }
+
+  slip
+}
+
+test "the slips have the sheet's gifts, and the list's results and tips" (gathering: Gathering) {
+  (book, diary) = gathering.play()
+  season = diary.season() else return
+  gifts = sheet_gifts(book, season)
+  nothing = "Nothing to bring or take home."
+  for family in diary.members() {
+    expect slips_for(book, season, [copy family.text])
+      == (expected_slip(diary, gifts, family) else nothing)
+  }
+
+  slips = diary.members()
+    .sorted_by(family => (diary.valley(family), family.text))
+    .filter_map(family => expected_slip(diary, gifts, family))
+  expect all_slips(book, season) == if gifts.is_empty() { nothing } else { slips.join("\n\n") }
+}
+
+fn all_that_is_public(book: Book, season: Season) -> (Text, Text, Text) {
+  (fair_list(book, season), fair_sheet(book, season), all_slips(book, season))
 }
 
 test "the fair can't tell what a private family offered, advised or saw" (

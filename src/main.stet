@@ -10,6 +10,7 @@ import ./naming
 import ./privacy
 import ./recording
 import ./refusal { Refusal, refusal }
+import ./slips { all_slips, slips_for }
 import ./status { status }
 import ./storage
 import ./variety { variety_named }
@@ -28,6 +29,7 @@ type Command =
   | status(Listing)  // list the varieties that are at risk, unknown or lost
   | variety(name: Text)  // show the history of one variety
   | fair(Printing)  // suggest gifts for the next seed fair
+  | slips(family: Text?)  // print what each family brings and takes home, or just this one
   | join(name: Text, other: Text, Confirmation)  // record that two names are the same potato
   | split(name: Text, other: Text)  // undo a join
   | private(family: Text, variety: Text)  // never ask this family for this variety
@@ -153,6 +155,12 @@ fn run(options: Options) -> Text {
       } else {
         fair.fair_list(book, season(book))
       }
+    }
+    :slips(family) => {
+      book = storage.load(path)
+      year = season(book)
+      typed = family else return all_slips(book, year)
+      slips_for(book, year, [recording.member_named(book, typed)])
     }
     :join(name, other, confirmation) => {
       storage.change(path, (edit book) => naming.join(edit book, name, other, confirmation.growers))
