@@ -25,6 +25,11 @@ Part of the fair's list:
         Results at 3800-3999 m: 3 good, 1 fair
       Tip from Quispe (3900 m, 2025): Plant after the first rains and hill it twice.
 
+Record who's coming, and print a slip for each family to bring along:
+
+    ./papa replies 2026 example/replies-2026.csv
+    ./papa slips
+
 Take the same gifts to the fair as a sheet, amend it to what really happened, and record it:
 
     ./papa fair --csv > gifts.csv
@@ -48,7 +53,7 @@ The records are kept in potatoes.json, or in the file that `--book FILE` names. 
 | `join NAME OTHER --by FAMILY --by FAMILY` | Makes two names one variety. A family that has grown the first name has to confirm it, and so does another that has grown the second. `split NAME OTHER` undoes it. |
 | `private FAMILY VARIETY` | Keeps a variety private, under all its names, year after year. |
 | `share FAMILY VARIETY` | Ends privacy under that one name. A joined variety stays private until the family has shared each name that it keeps private, and `share` lists those that are left. |
-| `forget harvest YEAR FAMILY VARIETY`, `forget family NAME` | Takes back a mistaken row or family. |
+| `forget harvest YEAR FAMILY VARIETY`, `forget family NAME` | Takes back a mistaken row, or a mistaken family and its replies. |
 
 A sheet is a CSV file in UTF-8, or `-` for standard input. `offered` is a number, a blank for none,
 or the word `private`. `fared` is blank, `good`, `fair`, `poor`, `frost`, `hail`, `drought`,

@@ -30,7 +30,31 @@ grep -qF '2995 at risk, 0 unknown, 0 lost, 0 secure' status.txt
 "$PROGRAM" fair > list.txt
 grep -qF '5,952 gifts suggested' list.txt
 
-# Once those gifts are made, no variety is left in one valley, and nobody is asked again.
+# A sixth of the families stay home, and the others have room for 0 to 19 varieties. This has its own
+# copy of the book, so that the full fair below goes ahead.
+cp potatoes.json replied.json
+awk 'BEGIN {
+  print "family,coming,room"
+  for (f = 0; f < 400; f++) print "Family " f "," (f % 12 == 0 || f % 11 == 0 ? "no" : "yes") "," f % 20
+}' | "$PROGRAM" --book replied.json replies 2024 - | grep -qF 'Recorded 400 replies'
+"$PROGRAM" --book replied.json fair > list.txt
+grep -qF "Only families that aren't coming can spare:" list.txt
+"$PROGRAM" --book replied.json slips > slips.txt
+
+# The list and the slips have the same gifts, as "giver receiver name tubers".
+sed -n 's/^  Family \([0-9]*\) .* gives \([0-9]*\) Papa \([0-9]*\) to Family \([0-9]*\) .*/\1 \4 \3 \2/p' \
+  list.txt | sort > listed.txt
+awk '/^Family/ { f = $2 } /^  Take home/ { print $8, f, $5, $3 }' slips.txt | sort | cmp - listed.txt
+awk '/^Family/ { f = $2 } /^  Bring/ { for (i = 5; i < NF; i += 6) print f, $(i + 3), $4 + 0, $i }' \
+  slips.txt | sort | cmp - listed.txt
+
+# There's seed for every place, so each family that comes gets exactly its room.
+awk 'function is_home(f) { return f % 12 == 0 || f % 11 == 0 }
+  is_home($1) { exit 1 }
+  { taken[$2]++ }
+  END { for (f = 0; f < 400; f++) if (taken[f] != (is_home(f) ? 0 : f % 20)) exit 1 }' listed.txt
+
+# Once the full fair's gifts are made, no variety is left in one valley, and nobody is asked again.
 "$PROGRAM" fair --csv > gifts.csv
 "$PROGRAM" gifts 2024 gifts.csv | grep -qF 'Recorded 5,952 gifts'
 "$PROGRAM" status > status.txt

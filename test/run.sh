@@ -19,6 +19,10 @@ expect '3 at risk, 1 unknown, 1 lost, 1 secure' status
 expect 'Quispe (Lares) gives 4 Puka Mama to Ccori' fair
 if grep -F 'Puma Maki' out; then exit 1; fi
 
+expect 'No reply yet: Condori, Huamán' replies 2026 example/replies-2026.csv
+expect 'Bring 14 Puka Mama: 10 for Mamani (Pisac), 4 for Condori (Pisac)' slips Quispe
+expect "Take home 10 Q'ello Runtu from Condori (Pisac)" slips Ccori
+
 "$PROGRAM" fair --csv > gifts.csv
 expect 'Recorded 3 gifts' gifts 2026 gifts.csv
 expect '0 gifts suggested' fair
