@@ -90,8 +90,9 @@ pub fn plan_fair(book: Book, season: Year) -> List<Plan> {
     room: room_left(book, season),
   }
 
-  for _ in 0..gifts_per_season {
+  for round in 0..gifts_per_season {
     for edit plan in plans {
+      if plan.gifts.size < round { continue }  // It got nothing last time, and room only shrinks.
       gift = next_gift(plan.variety, plan.survey, fair, plan.gifts) else continue
       fair.received.increment(gift.receiver)
       plan.gifts.push(gift)

@@ -97,10 +97,14 @@ pub fn absent_givers(
   absent: Set<Text>,
 ) -> List<Text> {
   if gifts_due(variety.records, found, season) == 0 { return [] }
-  givers = find_offers(variety, season)
-    .filter(offer => left_of(offer, variety, season, []) > 0)
-    .map(offer => offer.family)
-  if givers.all(family => absent.has(family)) { Set.of(givers).keys() } else { [] }
+  var givers = List<Text>()
+  for offer in find_offers(variety, season) {
+    if left_of(offer, variety, season, []) <= 0 { continue }
+    if not absent.has(offer.family) { return [] }
+    givers.push_unique(offer.family)
+  }
+
+  givers
 }
 
 fn gifts_due(records: Records, found: Survey, season: Year) -> Int {
