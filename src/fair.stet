@@ -1,7 +1,7 @@
 // The list of gifts for the next seed fair. Everyone sees it, so it says nothing about a family's
 // private varieties, and gives no totals.
 import csv
-import ./attendance { absentees, room_left }
+import ./attendance { absentees, places_taken, room_left, stays_home }
 import ./book { Book, Year }
 import ./growing { Band, outcomes_by_band, tally, tips }
 import ./planning {
@@ -22,6 +22,10 @@ spec fn plans_for(plans: [Plan], name: Text) -> Int {
 // How many tubers of the variety with this name all the plans together ask of the family.
 spec fn asked_at_fair(plans: [Plan], family: Text, name: Text) -> Int {
   plans.sum(plan => if plan.variety.names.has(name) { asked_of(plan.gifts, family) } else { 0 })
+}
+
+spec fn gifts_to(plans: [Plan], family: Text) -> Int {
+  plans.sum(plan => plan.gifts.count(gift => gift.receiver == family))
 }
 
 // With what it has given already, that's within the family's offer and leaves it half its count.
@@ -80,6 +84,20 @@ pub fn plan_fair(book: Book, season: Year) -> List<Plan> {
     }
   }
 
+  // A family that isn't coming neither gives nor receives.
+  claim every plan in result {
+    every gift in plan.gifts {
+      not stays_home(book, season, gift.giver) and not stays_home(book, season, gift.receiver)
+    }
+  }
+
+  // A family's gifts from the whole fair fit in its room, beside the new varieties it already has.
+  claim every family: Text {
+    if book.reply(family, season)?.room is some(room) and gifts_to(result, family) > 0 {
+      gifts_to(result, family) + places_taken(book, season, family) <= room
+    }
+  }
+
   var plans = blank_plans(book, season)
   spec blank = plans
   var fair = Fair {
@@ -90,17 +108,14 @@ pub fn plan_fair(book: Book, season: Year) -> List<Plan> {
     room: room_left(book, season),
   }
 
+  spec opening = fair
   for round in 0..gifts_per_season {
-    for edit plan in plans {
-      if plan.gifts.size < round { continue }  // It got nothing last time, and room only shrinks.
-      gift = next_gift(plan.variety, plan.survey, fair, plan.gifts) else continue
-      fair.received.increment(gift.receiver)
-      plan.gifts.push(gift)
-    }
+    invariant is_sound(plans, fair) and same_varieties(blank, plans)
+    invariant identical(fair, Fair { ..opening, received: fair.received })
+
+    plan_round(edit plans, edit fair, round)
   }
 
-  prove plans.size == blank.size
-    and every i in 0..plans.size { plans[i].variety == blank[i].variety }
   prove every name: Text { plans_for(plans, name) == plans_for(blank, name) }
   prove every name, _ in book.names {
     every family: Text {
@@ -113,8 +128,62 @@ pub fn plan_fair(book: Book, season: Year) -> List<Plan> {
   plans
 }
 
+// What each plan promises by itself.
+spec fn keeps_rules(plan: Plan, fair: Fair) -> Bool {
+  respects_givers(plan.gifts, plan.variety.records, fair.season)
+    and respects_each_name(plan.gifts, plan.variety, fair.season)
+    and every gift in plan.gifts {
+      fair.reporters.has(gift.receiver)
+        and not plan.variety.records.private_to.has(gift.receiver)
+        and not fair.absent.has(gift.giver)
+        and not fair.absent.has(gift.receiver)
+    }
+}
+
+// The plans keep the rules, and `fair` has counted their gifts, which fit in each family's room.
+spec fn is_sound(plans: [Plan], fair: Fair) -> Bool {
+  every plan in plans { keeps_rules(plan, fair) }
+    and every family: Text {
+      gifts_to(plans, family) == (fair.received.get(family) else 0)
+    }
+    and every family, count in fair.received { fair.has_room_for(family, count) }
+}
+
+spec fn same_varieties(was: [Plan], now: [Plan]) -> Bool {
+  now.size == was.size and every i in 0..now.size { now[i].variety == was[i].variety }
+}
+
+// Gives each variety its turn at one more gift. `round` counts from 0.
+fn plan_round(edit plans: List<Plan>, edit fair: Fair, round: Int) {
+  proved require is_sound(plans, fair)
+  claim is_sound(plans, fair) and same_varieties(old plans, plans)
+  claim identical(fair, Fair { ..old fair, received: fair.received })
+
+  for at in 0..plans.size {
+    invariant is_sound(plans, fair) and same_varieties(old plans, plans)
+    invariant identical(fair, Fair { ..old fair, received: fair.received })
+
+    spec earlier = plans
+    spec counted = fair.received
+    edit plan = plans[at]
+    if plan.gifts.size < round { continue }  // It got nothing last time, and room only shrinks.
+    gift = next_gift(plan.variety, plan.survey, fair, plan.gifts) else continue
+    fair.received.get_or_insert(gift.receiver, 0) += 1
+    spec receiver = gift.receiver
+    plan.gifts.push(gift)
+    prove every family: Text {
+      gifts_to(plans, family) == (fair.received.get(family) else 0)
+    } by {
+      prove gifts_to(earlier, family) == (counted.get(family) else 0)
+      prove gifts_to(plans, family)
+        == gifts_to(earlier, family) + if family == receiver { 1 } else { 0 }
+    }
+  }
+}
+
 // Returns the plans in their order, with no gifts yet.
 fn blank_plans(book: Book, season: Year) -> List<Plan> {
+  claim every plan in result { plan.gifts.is_empty() }
   claim every variety in varieties(book) {
     is_safe = survey(variety, book.families, season).state.risks().is_empty()
     every name in variety.names {

@@ -20,6 +20,10 @@ pub data Fair {
   received: Map<Text, Int> = Map(),  // How many gifts each family is down for so far.
 }
 
+pub spec fn Fair.has_room_for(self, family: Text, gifts: Int) -> Bool {
+  if @room.get(family) is some(room) { gifts <= room } else { true }
+}
+
 fn Fair.can_take_one(self, family: Str) -> Bool {
   if @absent.has(family) { return false }
   room = @room.get(family) else return true
@@ -80,6 +84,12 @@ pub fn next_gift(
     fair.reporters.has(gift.receiver) and not variety.records.private_to.has(gift.receiver)
   }
 
+  claim if result is some(gift) {
+    not fair.absent.has(gift.giver)
+      and not fair.absent.has(gift.receiver)
+      and fair.has_room_for(gift.receiver, (fair.received.get(gift.receiver) else 0) + 1)
+  }
+
   if planned.size >= gifts_due(variety.records, found, fair.season) { return none }
   offers = find_offers(variety, fair.season).filter(offer => not fair.absent.has(offer.family))
   offer = try offers.max_by(each => left_of(each, variety, fair.season, planned))
@@ -96,6 +106,10 @@ pub fn absent_givers(
   season: Year,
   absent: Set<Text>,
 ) -> List<Text> {
+  claim every family in result {
+    absent.has(family) and not variety.records.private_to.has(family)
+  }
+
   if gifts_due(variety.records, found, season) == 0 { return [] }
   var givers = List<Text>()
   for offer in find_offers(variety, season) {
@@ -164,7 +178,7 @@ fn choose_receiver(
   grown_at: Altitude,
 ) -> Text? {
   claim if result is some(family) {
-    fair.reporters.has(family) and not records.private_to.has(family)
+    fair.reporters.has(family) and not records.private_to.has(family) and fair.can_take_one(family)
   }
 
   candidates = fair.reporters.keys().filter(family => {

@@ -2,6 +2,7 @@
 // doesn't, so it's made from the list's own gifts, results and tips.
 import ./book { Book, Year }
 import ./fair { Plan, plan_fair, results_line, tip_lines }
+import ./variety { Variety }
 
 pub fn all_slips(book: Book, season: Year) -> Text {
   families =
@@ -10,6 +11,8 @@ pub fn all_slips(book: Book, season: Year) -> Text {
 }
 
 pub fn slips_for(book: Book, season: Year, families: [Text]) -> Text {
+  claim never uses Variety.title  // That has the private names too.
+
   plans = plan_fair(book, season)
   var slips = List<Text>()
   for family in families {
