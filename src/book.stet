@@ -91,6 +91,7 @@ pub type Book {
   claim every method except [set_private] { same_privacy(old self, self) }
   claim every method except [set_harvest, remove_harvest] { same_harvests(old self, self) }
   claim every method except [set_gift] { same_gifts(old self, self) }
+  claim every method except [set_reply, remove_family] { same_replies(old self, self) }
   claim every method except [join, split] { @joins == old @joins }
   claim every method except [set_home, remove_family] { @families == old @families }
 
@@ -132,6 +133,10 @@ pub spec fn same_privacy(was: Book, now: Book) -> Bool {
   }
 }
 
+pub spec fn same_replies(was: Book, now: Book) -> Bool {
+  every family: Text, year: Year { now.reply(family, year) == was.reply(family, year) }
+}
+
 pub fn Book.new() -> Book { Book { families: Map() } }
 
 pub fn Book.set_home(edit self, family: Str, take home: Home) {
@@ -150,6 +155,10 @@ pub fn Book.remove_family(edit self, family: Str) -> Bool {
     other == family or @families.get(other) == (old @families).get(other)
   }
 
+  claim every who: Text, year: Year {
+    @reply(who, year) == if result and who == family { none } else { (old self).reply(who, year) }
+  }
+
   if @names.any((_, records) => records.mentions(family)) { return false }
   if @joins.any(join => join.confirmed_by.has(family)) { return false }
   @replies.retain((each, _) => each != family)
@@ -162,6 +171,10 @@ pub fn Book.reply(self, family: Str, year: Year) -> Reply? { (try @replies.get(f
 
 pub fn Book.set_reply(edit self, family: Str, year: Year, reply: Reply) {
   require @families.has(family)
+  claim every who: Text, when: Year {
+    @reply(who, when)
+      == if who == family and when == year { some(reply) } else { (old self).reply(who, when) }
+  }
 
   @replies.get_or_insert(family, Map()).put(year, reply)
 }

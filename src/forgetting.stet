@@ -1,9 +1,10 @@
 // The commands that take back a mistake, such as a misspelled name.
-import ./book { Book, Year, same_gifts, same_harvests, same_privacy, without_row }
+import ./book { Book, Year, same_gifts, same_harvests, same_privacy, same_replies, without_row }
 import ./recording { known_name, member_named }
 import ./refusal { refusal }
 
 pub fn forget_harvest(edit book: Book, year: Year, family_typed: Str, name_typed: Str) -> Text {
+  claim same_replies(old book, book)
   claim same_privacy(old book, book) and same_gifts(old book, book)
   claim book.joins == old book.joins and book.families == old book.families
 
@@ -42,6 +43,14 @@ pub fn forget_family(edit book: Book, typed: Str) -> Text {
         } else {
           (old book).families.get(other)
         }
+    }
+  }
+
+  // Its replies go with it, and nobody else's do.
+  claim if succeeds {
+    whose = member_named(old book, typed)
+    every who: Text, year: Year {
+      book.reply(who, year) == if who == whose { none } else { (old book).reply(who, year) }
     }
   }
 

@@ -102,9 +102,14 @@ fn run(options: Options) -> Text {
     options.command is :gifts(given, _, how) and year == given and is_correction == how.correct
   }
 
+  claim before recording.record_replies(_, year, _, is_correction) {
+    options.command is :replies(given, _, how) and year == given and is_correction == how.correct
+  }
+
   claim never uses Book.set_home except [recording.record_families]
   claim never uses Book.set_harvest except [recording.record_harvest]
   claim never uses Book.set_gift except [recording.record_gifts]
+  claim never uses Book.set_reply except [recording.record_replies]
 
   // The fair is planned for the latest harvest, and not from an older one's offers.
   claim before fair.plan_fair(book, year) { book.season() == year }

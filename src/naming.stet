@@ -1,10 +1,11 @@
 // The commands that join two local names, and take them apart again.
-import ./book { Book, Join, same_gifts, same_harvests, same_privacy }
+import ./book { Book, Join, same_gifts, same_harvests, same_privacy, same_replies }
 import ./recording { known_name, member_named }
 import ./refusal { refusal }
 import ./variety { variety_named }
 
 pub fn join(edit book: Book, first_typed: Str, second_typed: Str, growers: [Text]) -> Text {
+  claim same_replies(old book, book)
   claim same_privacy(old book, book)
     and same_harvests(old book, book)
     and same_gifts(old book, book)
@@ -33,6 +34,7 @@ pub fn join(edit book: Book, first_typed: Str, second_typed: Str, growers: [Text
 }
 
 pub fn split(edit book: Book, first_typed: Str, second_typed: Str) -> Text {
+  claim same_replies(old book, book)
   claim same_privacy(old book, book)
     and same_harvests(old book, book)
     and same_gifts(old book, book)

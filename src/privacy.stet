@@ -1,10 +1,11 @@
 // The commands by which a family keeps a variety private, and shares it again. A join may be a
 // mistake, so `private` covers all of the variety's names, and `share` only the one that's typed.
-import ./book { Book, same_gifts, same_harvests }
+import ./book { Book, same_gifts, same_harvests, same_replies }
 import ./recording { known_name, member_named }
 import ./variety { linked, variety_named }
 
 pub fn keep_private(edit book: Book, family_typed: Str, name_typed: Str) -> Text {
+  claim same_replies(old book, book)
   claim same_harvests(old book, book) and same_gifts(old book, book)
   claim book.joins == old book.joins and book.families == old book.families
 
@@ -33,6 +34,7 @@ pub fn keep_private(edit book: Book, family_typed: Str, name_typed: Str) -> Text
 }
 
 pub fn share(edit book: Book, family_typed: Str, name_typed: Str) -> Text {
+  claim same_replies(old book, book)
   claim same_harvests(old book, book) and same_gifts(old book, book)
   claim book.joins == old book.joins and book.families == old book.families
 

@@ -2,7 +2,7 @@
 // One that fails may have changed the book in part, so that book mustn't be saved.
 import ./book {
   Book, Harvest, Home, Outcome, Reply, Room, Year, max_altitude, max_tubers, same_gifts,
-  same_harvests, same_privacy,
+  same_harvests, same_privacy, same_replies,
 }
 import ./refusal { refusal }
 import ./sheet { Row }
@@ -12,6 +12,7 @@ import ./variety { name_groups, varieties }
 // A family may only move if `is_correction`, since a second family with the same name would
 // otherwise take the first one's varieties to its own valley.
 pub fn record_families(edit book: Book, file: [u8], is_correction: Bool) -> Text {
+  claim same_replies(old book, book)
   claim same_privacy(old book, book)
     and same_harvests(old book, book)
     and same_gifts(old book, book)
@@ -72,6 +73,7 @@ spec fn harvests_last(was: Book, now: Book, year: Year, is_correction: Bool) -> 
 // A row may only replace a different one if `is_correction`, since a sheet that's given the wrong
 // year would otherwise erase that year's records.
 pub fn record_harvest(edit book: Book, year: Year, file: [u8], is_correction: Bool) -> Text {
+  claim same_replies(old book, book)
   claim privacy_lasts(old book, book)
   claim harvests_last(old book, book, year, is_correction)
   claim same_gifts(old book, book)
@@ -109,6 +111,7 @@ fn says_private(row: Row) -> Bool { row.text("offered").equals_no_case_ascii("pr
 // Takes the families that wrote `private` beside each name. As with `papa private`, that covers all
 // of the variety's names, so that a later split doesn't free an offer under another of them.
 fn keep_private(edit book: Book, private_to: Map<Text, List<Text>>) {
+  claim same_replies(old book, book)
   claim privacy_lasts(old book, book)
   claim same_harvests(old book, book) and same_gifts(old book, book)
   claim book.joins == old book.joins and book.families == old book.families
@@ -169,6 +172,7 @@ spec fn gifts_have_harvests(was: Book, now: Book) -> Bool {
 // The gifts are facts, so one may be more than was offered. A row of 0 says that it didn't happen,
 // and is allowed in any year, so that a misfiled gift can be taken back.
 pub fn record_gifts(edit book: Book, year: Year, file: [u8], is_correction: Bool) -> Text {
+  claim same_replies(old book, book)
   claim gifts_last(old book, book, year, is_correction)
   claim gifts_have_harvests(old book, book)
   claim same_privacy(old book, book) and same_harvests(old book, book)
@@ -216,7 +220,24 @@ pub fn record_gifts(edit book: Book, year: Year, file: [u8], is_correction: Bool
   }
 }
 
+// Other years are as they were. In this one no reply is lost, and only a correction changes one.
+spec fn replies_last(was: Book, now: Book, year: Int, is_correction: Bool) -> Bool {
+  every family: Text, when: Year {
+    before = was.reply(family, when)
+    after = now.reply(family, when)
+    after == before or (when == year and after is not none and (before is none or is_correction))
+  }
+}
+
+// `year` needn't be a Year, since every number but the latest harvest's gets the same refusal.
 pub fn record_replies(edit book: Book, year: Int, file: [u8], is_correction: Bool) -> Text {
+  claim if succeeds { (old book).season() is some(latest) and latest == year }
+  claim replies_last(old book, book, year, is_correction)
+  claim same_privacy(old book, book)
+    and same_harvests(old book, book)
+    and same_gifts(old book, book)
+  claim book.joins == old book.joins and book.families == old book.families
+
   season = book.season()
     else fail refusal("replies are for the latest harvest, and no harvest is recorded yet")
   if year != season {
@@ -226,6 +247,8 @@ pub fn record_replies(edit book: Book, year: Int, file: [u8], is_correction: Boo
   families = Spellings(book.families.keys())
   var seen = Set<Text>()
   sheet.each_row(file, ["family", "coming", "room"], [], row => {
+    invariant replies_last(old book, book, year, is_correction)
+
     family = member(families, row.name("family"))
     if not seen.add(family) { fail refusal("{family} is listed twice") }
     reply = Reply { is_coming: read_coming(row.text("coming")), room: read_room(row.text("room")) }
