@@ -96,18 +96,24 @@ Proved, for any records:
   counted. That holds for joined names together, and for the one name that a gift is listed under.
 - **Each variety once.** Every name is in exactly one variety. Each variety that's found at risk is
   planned exactly once, and no other is. Which risks it has is only tested.
+- **Who's coming.** No gift is planned from or to a family that replied `no` for the latest harvest.
+  A family's gifts from the whole fair, added to the new varieties that it has been given since that
+  harvest, are never more than its room, unless it gets none. That room is used when it can be, and in
+  two rounds, is only tested.
 - **Privacy at the fair.** No gift is planned from or to a family that keeps the variety private,
-  under any of its names, or to one that didn't report. The harvests that are picked for the list's
-  tips and results, and the names picked for its titles, come only from families that don't keep it
-  private. That nothing else gets printed is only tested.
+  under any of its names, or to one that didn't report. The harvests that are picked for the tips and
+  results on the list and the slips, and the names picked for the list's titles, come only from
+  families that don't keep it private. Nor is such a family picked as one whose seed could be fetched.
+  That nothing else gets printed is only tested.
 - **Privacy lasts.** Only `share` takes away a family's wish to keep a name private. Recording a
   sheet, joining, splitting and forgetting never do. `private` adds that one family's wish under each
   of the variety's names, and `share` ends it under just the name that was typed. Neither changes
   anything else.
 - **Other records stay.** A sheet changes no other year, and no other kind of record, except that a
-  harvest sheet can add privacy. Without `--correct` it changes no recorded harvest or gift, and no
-  member's valley or altitude, and even with it no harvest row is lost. `forget` removes just the row
-  or family that was named, and `join` and `split` touch only the join of their two names.
+  harvest sheet can add privacy. Without `--correct` it changes no recorded harvest, gift or reply,
+  and no member's valley or altitude, and even with it no harvest row or reply is lost. Replies are
+  accepted only for the latest harvest. `forget` removes just the row that was named, or the family
+  and its replies, and `join` and `split` touch only the join of their two names.
 - **Gifts have a harvest.** A sheet adds a gift, or changes its size, only in a year for which some
   family has reported a harvest.
 - **Joins.** Only `join` records one, and only when two different families confirm it, a grower of
@@ -128,10 +134,12 @@ writes:
   ignored offers, that `share` lists the names that are left, and that good commands are accepted.
 - The figures and risks in `status`, and that the book reads back as it was written. Other generated
   records check that neither gifts nor missing rows make a steady variety dwindle.
-- That the fair's sheet keeps the rules above, that the printed list has the same gifts and the
-  right names, tips and results, and that a gift is suggested when one is possible.
-- That neither of those changes with a private family's offers, tips or results, or with the
-  spelling of a private name. Its count of tubers does affect them.
+- That the fair's sheet keeps the rules above, that the printed list and the slips have the same gifts
+  and the right names, tips and results, that in each round a gift is suggested when one is possible,
+  and that the list names just the seed that only absent families can spare.
+- That none of those three changes with a private family's offers, tips or results, or with the
+  spelling of a private name. Its count of tubers does affect them, and so does a gift that takes a
+  place of its room.
 
 Only tested, by other generated inputs:
 - That each line of a sheet is read as one row, and that a line break in any cell, or a quote that's
@@ -140,12 +148,13 @@ Only tested, by other generated inputs:
 
 Only tested by examples:
 - Other spellings, malformed sheets, the command line, the `variety` report, the notice about gifts
-  from an earlier harvest, and choosing a receiver by past results.
+  from an earlier harvest, the line of families with no reply yet, and choosing a receiver by past
+  results.
 - That a refused sheet leaves the file as it was.
 - That two runs at once, a kill, a power cut or a failing disk leave the old records or the new
   ones.
-- Size: test/large.sh runs 400 families and 3,000 names over 10 harvests.
+- Size: test/large.sh runs 400 families and 3,000 names over 10 harvests, with and without replies.
 
-Checked whenever the book is read: that harvests, gifts and wishes for privacy name only members,
-that no harvest or gift is there twice, that no offer is above its count, and that each join has two
-families' word.
+Checked whenever the book is read: that harvests, gifts, replies and wishes for privacy name only
+members, that no harvest, gift or reply is there twice, that no offer is above its count, and that each
+join has two families' word.
