@@ -170,15 +170,29 @@ fn record_answers(edit book: Book, edit diary: Diary, answers: Answers) {
 }
 
 // A busier fair than most histories make: every family has reported, three have something to offer,
-// and then some reply.
-data Gathering { steps: List<Step>, answers: Answers }
+// a fourth may too, some gifts have been made, and then some families reply.
+data Gathering {
+  fourth_offer: Name?,
+  made: [(Family, Family, Name)?; 6],
+  steps: List<Step>,
+  answers: Answers,
+}
 
 fn Gathering.play(self) -> (Book, Diary) {
-  start: List<Step> = [
+  var start: List<Step> = [
     :report(Report { year: 2022, family: :yupanqui, name: :yana, kept: 25, offered: 15 }, true),
-    :report(Report { year: 2022, family: :mamani, name: :wila, kept: 16, offered: 12 }, true),
+    :report(Report { year: 2022, family: :mamani, name: :wila, kept: 10, offered: 12 }, true),
     :run_out(2022, :huaman, :puka),
   ]
+  if @fourth_offer is some(name) {
+    start.push(:report(Report { year: 2022, family: :huaman, name, kept: 3, offered: 3 }, true))
+  }
+
+  for gift in @made {
+    (giver, receiver, name) = gift else continue
+    start.push(:give(Handover { year: 2022, giver, receiver, name, tubers: 1 }, true))
+  }
+
   var (book, diary) = play(start + @steps)
   record_answers(edit book, edit diary, @answers)
   (book, diary)
