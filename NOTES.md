@@ -1,5 +1,11 @@
 # Notes
 
+## Open question
+- Should a family that keeps a variety private be among its growers in the fair's list? The ticket
+  that added growers counts every family with tubers, and doesn't mention privacy. But everyone sees
+  the list, and it says whom to ask for seed, which is against rule 2. So such a family is neither
+  named nor counted in "and 2 more". `variety` still shows it to the secretary.
+
 ## Rules that must always hold
 1. No family is asked for more tubers than it offered, counting what it has already given.
 2. No family is asked for a variety it keeps private, under any of that variety's names. A name that
@@ -13,7 +19,10 @@
 7. No family's valley or altitude changes without `--correct`.
 8. No gift is suggested from or to a family that isn't coming, or beyond its receiver's room.
 9. The slips, the fair's list and its sheet have exactly the same gifts.
-10. The slips, and the list of what absent families can spare, keep private varieties private.
+10. The slips, the list of what absent families can spare, and the growers in the fair's list keep
+    private varieties private.
+11. Every family that's named under "At risk, with no gift to suggest" has tubers of that variety, and
+    is named once on its line.
 
 ## Other rules
 - One name in two valleys is one potato, unless the secretary writes them differently, as in
@@ -63,6 +72,11 @@
 - A variety is under "Only families that aren't coming can spare" when it's due a gift, some family
   could be asked for a tuber of it, and no such family is coming. That's so even if nobody has room
   for it. One that gets a gift isn't there, even if only an absent family could make its second.
+- Under "At risk, with no gift to suggest", each variety has a line with up to three growers and their
+  valleys, and then "and 2 more" for the rest. The most tubers come first, and a tie goes in order of
+  name. A variety whose growers all keep it private has no line.
+- A grower has tubers now: its count at the latest harvest, plus recorded gifts to it since, less those
+  from it, under all the joined names together. Replies, offers and suggested gifts don't matter.
 - "In order of name" goes by the characters' codes, so capitals come first and accented letters last.
 - A recorded gift may be larger than the offer, of a private variety or against a reply, since it's
   what happened. Its variety has to be in the book. A gift of 0 tubers didn't happen.
