@@ -88,6 +88,15 @@ limit. Replies count only while their harvest is the latest, and only for planni
 If a variety is due a gift, and the only families that could be asked for any aren't coming, the list
 ends by naming them, so that the seed can be fetched.
 
+Any other variety that's at risk and gets no gift has a line with its growers, the families that have
+tubers of it now, counting the gifts recorded since the latest harvest. The three with the most are
+named. A family that keeps the variety private is neither named nor counted, and a variety that only
+such families have gets no line.
+
+    At risk, with no gift to suggest:
+      Yana: Mamani (Pisac)
+      Maki: Huaman (Lares), Ccori (Ocongate), Quispe (Lares) and 2 more
+
 ## What's proved, and what's tested
 
 Proved, for any records:

@@ -12,6 +12,7 @@ import ./survey { Risk, Survey, survey }
 import ./variety { Variety, is_whole, names_linked_to, varieties }
 
 const tips_shown = 3
+const growers_shown = 3
 
 pub data Plan { variety: Variety, survey: Survey, gifts: List<Suggestion> }
 
@@ -222,15 +223,15 @@ pub fn fair_list(book: Book, season: Year) -> Text {
       parts.push(plan_lines(book, plan).join("\n  "))
     } else if not givers.is_empty() {
       to_fetch.push("{open_title(book, plan.variety)}: {givers.sorted().join(", ")}")
-    } else if plan.survey.stock.any(
-      (family, _) => not plan.variety.records.private_to.has(family)
-    ) {
-      left_out.push(open_title(book, plan.variety))
+    } else {
+      growers = open_growers(plan)
+      if growers.is_empty() { continue }
+      left_out.push("{open_title(book, plan.variety)}: {name_growers(book, growers)}")
     }
   }
 
   if not left_out.is_empty() {
-    parts.push("At risk, with no gift to suggest: {left_out.join(", ")}")
+    parts.push("At risk, with no gift to suggest:\n  {left_out.join("\n  ")}")
   }
 
   if not to_fetch.is_empty() {
@@ -258,7 +259,7 @@ fn plan_lines(book: Book, plan: Plan) -> List<Text> {
   reasons = plan.survey.state.risks().map(reason).join(", ")
   var lines: List<Text> = ["{open_title(book, plan.variety)} ({reasons})"]
   for gift in plan.gifts {
-    giver = "{gift.giver} ({book.families[gift.giver].valley})"
+    giver = with_valley(book, gift.giver)
     home = book.families[gift.receiver]
     receiver = "{gift.receiver} ({home.valley}, {home.altitude} m)"
     lines.push("{giver} gives {gift.tubers} {gift.name} to {receiver}")
@@ -291,6 +292,26 @@ pub fn tip_lines(plan: Plan) -> List<Text> {
     .sorted_by(tip => not plan.gifts.any(gift => gift.giver == tip.family))
   givers_first.first_items(tips_shown).map(tip => "Tip from {tip.line()}")
 }
+
+// The families that have the variety now and don't keep it private, with the most tubers first.
+fn open_growers(plan: Plan) -> List<Text> {
+  stock = plan.survey.stock
+  stock.keys()
+    .filter(family => not plan.variety.records.private_to.has(family))
+    .sorted_by(family => (-stock[family], family[..]))
+}
+
+// Names the first few, and counts the rest.
+fn name_growers(book: Book, growers: [Text]) -> Text {
+  named = growers.first_items(growers_shown).map(family => with_valley(book, family)).join(", ")
+  if growers.size > growers_shown {
+    "{named} and {growers.size - growers_shown} more"
+  } else {
+    named
+  }
+}
+
+pub fn with_valley(book: Book, family: Str) -> Text { "{family} ({book.families[family].valley})" }
 
 fn reason(risk: Risk) -> Text {
   match risk {

@@ -321,6 +321,18 @@ fn expected_tips(diary: Diary, name: Name, givers: [Family]) -> Text {
   lines
 }
 
+fn expected_growers(diary: Diary, name: Name) -> Text? {
+  growers = Family.all
+    .filter(family => diary.stock(family, name) > 0 and not diary.is_private(family, name))
+    .sorted_by(family => (-diary.stock(family, name), family.text))
+    .map(family => "{family.text} ({diary.valley(family)})")
+  match growers {
+    [] => none
+    [first, second, third, _] => "{first}, {second}, {third} and 1 more"
+    else => growers.join(", ")
+  }
+}
+
 test "the printed list has the sheet's gifts, and just the open names, results and tips" (
   steps: List<Step>,
 ) {
@@ -333,6 +345,24 @@ test "the printed list says whose seed could be fetched" (gathering: Gathering) 
   expect_list(book, diary)
 }
 
+type Few = Int where 0 <= it <= 4
+
+// Every family has counted a few tubers, so ties and a fourth grower are common.
+test "the printed list says who grows the varieties that get no gift" (
+  counts: [Few; 4],
+  steps: List<Step>,
+  answers: Answers,
+) {
+  var start = List<Step>()
+  for at, family in Family.all {
+    start.push(:report(Report { year: 2022, family, name: :puka, kept: counts[at] }, true))
+  }
+
+  var (book, diary) = play(start + steps)
+  record_answers(edit book, edit diary, answers)
+  expect_list(book, diary)
+}
+
 // The gifts are the sheet's, which the tests above judge. All the rest comes from the diary.
 fn expect_list(book: Book, diary: Diary) {
   season = diary.season() else return
@@ -341,8 +371,8 @@ fn expect_list(book: Book, diary: Diary) {
   expect gifts.all(gift => at_risk.any(name => diary.same(name, gift.name)))
 
   count = gifts.size.with_noun("gift", "gifts")
-  var expected = "Seed fair after the {season} harvest: {count} suggested.", left_out = List<Text>()
-  var to_fetch = ""
+  var expected = "Seed fair after the {season} harvest: {count} suggested."
+  var left_out = "", to_fetch = ""
   for name in at_risk {
     givers = if gifts_wanted(diary, name) > 0 { sparers(diary, name, []) } else { [] }
     own = gifts.filter(gift => diary.same(name, gift.name))
@@ -353,15 +383,13 @@ fn expect_list(book: Book, diary: Diary) {
       expected.add(expected_tips(diary, name, own.map(gift => gift.giver)))
     } else if givers.size > 0 and not givers.any(family => diary.is_coming(family)) {
       to_fetch.add("\n  {title}: {givers.map(family => family.text).sorted().join(", ")}")
-    } else if Family.all.any(
-      each => diary.stock(each, name) > 0 and not diary.is_private(each, name)
-    ) {
-      left_out.push(title)
+    } else if expected_growers(diary, name) is some(growers) {
+      left_out.add("\n  {title}: {growers}")
     }
   }
 
-  if not left_out.is_empty() {
-    expected.add("\n\nAt risk, with no gift to suggest: {left_out.join(", ")}")
+  if left_out != "" {
+    expected.add("\n\nAt risk, with no gift to suggest:{left_out}")
   }
 
   if to_fetch != "" {

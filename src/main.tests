@@ -468,7 +468,8 @@ test "`private` in a sheet covers all of a variety's names, even after a split" 
     expect papa("fair") == """
       Seed fair after the 2022 harvest: 0 gifts suggested.
 
-      At risk, with no gift to suggest: Puka
+      At risk, with no gift to suggest:
+        Puka: Huaman (Lares)
       """
   })
 }
@@ -552,7 +553,8 @@ test "the fair's list has gifts, results and tips, and nothing that's private" w
         Tip from Quispe (3900 m, 2022): Plant early.
         Tip from Condori (3300 m, 2020): Store it with muña.
 
-      At risk, with no gift to suggest: Ruki
+      At risk, with no gift to suggest:
+        Ruki: Mamani (Pisac)
       """
   })
 }
@@ -563,7 +565,8 @@ test "a private name doesn't decide a variety's place in the fair's list" with s
     harvest(2021, "Huaman,{secret},9,private,,")
     harvest(2022, "Quispe,Wila,12,,,\nQuispe,Puka,12,,,")
     _ = papa("join {secret} Wila --by Quispe --by Huaman")
-    expect papa("fair").ends_with("no gift to suggest: Puka, Wila")
+    expect papa("fair")
+      .ends_with("no gift to suggest:\n  Puka: Quispe (Lares)\n  Wila: Quispe (Lares)")
   })
 }
 
@@ -576,7 +579,8 @@ test "an offer under one name isn't used if the other is private" with scenarios
     expect papa("fair") == """
       Seed fair after the 2022 harvest: 0 gifts suggested.
 
-      At risk, with no gift to suggest: Wila
+      At risk, with no gift to suggest:
+        Wila: Huaman (Lares)
       """
   })
 }
@@ -633,7 +637,8 @@ test "a gift goes near the giver's plot, and not near its home" with scenarios {
         Huaman (Lares) gives 5 Wila to Mamani (Pisac, 3050 m)
           Results at 3000-3199 m: none yet
 
-      At risk, with no gift to suggest: Yana
+      At risk, with no gift to suggest:
+        Yana: Mamani (Pisac), Ccori (Pisac)
       """
   })
 }
@@ -761,12 +766,152 @@ test "the list ends with the seed that only absent families can spare" with scen
     expect papa("fair") == """
       Seed fair after the 2022 harvest: 0 gifts suggested.
 
-      At risk, with no gift to suggest: Ruki, Yana, Puka
+      At risk, with no gift to suggest:
+        Ruki: Condori (Pisac)
+        Yana: Huaman (Lares), Mamani (Pisac)
+        Puka: Quispe (Lares), Condori (Pisac), Mamani (Pisac)
 
       Only families that aren't coming can spare:
         Wila: Quispe
         Maki = Sani: Huaman, Quispe
       """
+  })
+}
+
+// Like with_families, with Ccori as a sixth.
+fn with_six_families(scene: fn()) {
+  with_families(() => {
+    _ = papa("families -", "family,valley,altitude\nCcori,Ocongate,3950")
+    scene()
+  })
+}
+
+// The lines of a fair's list that has no gifts, and nothing to fetch.
+fn grower_lines() -> List<Text> {
+  lines = papa("fair").lines().map(line => copy line)
+  expect lines[..3].join("\n") == """
+    Seed fair after the 2026 harvest: 0 gifts suggested.
+
+    At risk, with no gift to suggest:
+    """
+  copy lines[3..]
+}
+
+test "a variety with no gift has its three largest growers, and a count of the rest"
+    with scenarios {
+  with_six_families(() => {
+    harvest(2026, """
+      Mamani,Yana,7,,,
+      Quispe,Runtu,2,,,
+      Condori,Runtu,2,,,
+      Yupanqui,Runtu,6,,,
+      Quispe,Wila,3,,,
+      Mamani,Wila,3,,,
+      Huaman,Wila,3,,,
+      Ccori,Wila,3,,,
+      Quispe,Maki,4,,,
+      Huaman,Maki,10,,,
+      Mamani,Maki,1,,,
+      Ccori,Maki,9,,,
+      Condori,Maki,2,,,
+      """)
+    expect grower_lines() == [
+      "  Yana: Mamani (Pisac)",
+      "  Runtu: Yupanqui (Ocongate), Condori (Pisac), Quispe (Lares)",
+      "  Wila: Ccori (Ocongate), Huaman (Lares), Mamani (Pisac) and 1 more",
+      "  Maki: Huaman (Lares), Ccori (Ocongate), Quispe (Lares) and 2 more",
+    ]
+  })
+}
+
+test "a grower's tubers under joined names count together" with scenarios {
+  with_six_families(() => {
+    harvest(2026, "Quispe,Puka,5,,,\nCcori,Puka,6,,,\nQuispe,Wila,5,,,\nMamani,Wila,8,,,")
+    _ = papa("join Puka Wila --by Quispe --by Mamani")
+    expect grower_lines() == ["  Puka = Wila: Quispe (Lares), Mamani (Pisac), Ccori (Ocongate)"]
+  })
+}
+
+test "a family that has run out, or only had some in an earlier year, is no grower" with scenarios {
+  with_six_families(() => {
+    harvest(2025, "Quispe,Maki,5,,,\nHuaman,Maki,3,,,\nCondori,Maki,20,,,\nCcori,Maki,20,,,")
+    harvest(2026, "Quispe,Maki,9,,,\nHuaman,Maki,0,,,\nCcori,Yana,40,,,")
+    expect grower_lines() == ["  Maki: Quispe (Lares)", "  Yana: Ccori (Ocongate)"]
+  })
+}
+
+test "the gifts recorded since the latest harvest count toward a grower's tubers" with scenarios {
+  with_six_families(() => {
+    harvest(2025, "Quispe,Maki,12,,,\nHuaman,Maki,3,,,")
+    gifts(2025, "Quispe,Mamani,Maki,5")
+    harvest(2026, "Quispe,Maki,12,,,\nHuaman,Maki,3,,,\nMamani,Maki,6,,,")
+    gifts(2026, "Quispe,Yupanqui,Maki,7\nHuaman,Yupanqui,Maki,3")
+    expect grower_lines() == ["  Maki: Yupanqui (Ocongate), Mamani (Pisac), Quispe (Lares)"]
+  })
+}
+
+test "a grower is named whether or not it's coming, or has offered any" with scenarios {
+  with_six_families(() => {
+    harvest(2026, """
+      Huaman,Yana,9,,,
+      Mamani,Yana,4,,,
+      Huaman,Maki,18,6,,
+      Quispe,Puka,20,8,,
+      Quispe,Runtu,24,5,,
+      Ccori,Runtu,1,,,
+      """)
+    replies(2026, "Huaman,no,\nMamani,yes,1\nCcori,yes,0")
+    expect papa("fair") == """
+      Seed fair after the 2026 harvest: 1 gift suggested.
+
+      Puka (known in only one valley, few tubers)
+        Quispe (Lares) gives 8 Puka to Mamani (Pisac, 3850 m)
+          Results at 3800-3999 m: none yet
+
+      At risk, with no gift to suggest:
+        Yana: Huaman (Lares), Mamani (Pisac)
+        Runtu: Quispe (Lares), Ccori (Ocongate)
+
+      Only families that aren't coming can spare:
+        Maki: Huaman
+      """
+    expect papa("slips") == """
+      Quispe (Lares), for the fair after the 2026 harvest
+        Bring 8 Puka: 8 for Mamani (Pisac)
+
+      Mamani (Pisac), for the fair after the 2026 harvest
+        Take home 8 Puka from Quispe (Lares)
+          Results at 3800-3999 m: none yet
+      """
+  })
+}
+
+test "the list has no part for growers when no variety is at risk" with scenarios {
+  with_six_families(() => {
+    harvest(2026, "Quispe,Puka,40,,,\nMamani,Puka,40,,,")
+    expect papa("fair") == "Seed fair after the 2026 harvest: 0 gifts suggested."
+  })
+}
+
+test "a family that keeps a variety private is neither named nor counted" with scenarios {
+  with_six_families(() => {
+    harvest(2026, """
+      Quispe,Sunqu,9,private,,
+      Huaman,Maki,4,,,
+      Mamani,Maki,3,,,
+      Condori,Maki,2,,,
+      Ccori,Maki,1,,,
+      Yupanqui,Yana,5,private,,
+      """)
+    _ = papa("join Maki Sunqu --by Huaman --by Quispe")
+    expect grower_lines() == ["  Maki: Huaman (Lares), Mamani (Pisac), Condori (Pisac) and 1 more"]
+
+    _ = papa("private Mamani Maki")
+    expect grower_lines() == ["  Maki: Huaman (Lares), Condori (Pisac), Ccori (Ocongate)"]
+
+    _ = papa("share Quispe Sunqu")
+    expect grower_lines()
+      == ["  Sunqu = Maki: Quispe (Lares), Huaman (Lares), Condori (Pisac) and 1 more"]
   })
 }
 
@@ -834,7 +979,8 @@ test "an older book's fair follows the replies, and each family gets its slip" w
           Results at 3200-3399 m: none yet
         Tip from Quispe (3900 m, 2026): Hill it twice.
 
-      At risk, with no gift to suggest: Yana
+      At risk, with no gift to suggest:
+        Yana: Mamani (Pisac)
 
       Only families that aren't coming can spare:
         Maki: Huaman

@@ -1,7 +1,7 @@
 // What each family brings to the fair and takes home. A slip tells nothing that the fair's list
 // doesn't, so it's made from the list's own gifts, results and tips.
 import ./book { Book, Year }
-import ./fair { Plan, plan_fair, results_line, tip_lines }
+import ./fair { Plan, plan_fair, results_line, tip_lines, with_valley }
 import ./variety { Variety }
 
 pub fn all_slips(book: Book, season: Year) -> Text {
@@ -48,5 +48,3 @@ fn take_home_lines(book: Book, plans: [Plan], family: Str) -> List<Text> {
 
   lines
 }
-
-fn with_valley(book: Book, family: Str) -> Text { "{family} ({book.families[family].valley})" }
