@@ -19,7 +19,8 @@ for year in $(seq $((2025 - years)) 2024); do
       tubers = 20 + (2024 - year) * 15 + (f + i) % 9
       print "Family " f ",Papa " name "," tubers ",8," fared[1 + (f + i + year) % 4] ",Tip " f % 7
     }
-  }' | "$PROGRAM" harvest "$year" - > /dev/null
+  }' > harvest.csv
+  "$PROGRAM" harvest "$year" harvest.csv > /dev/null
 done
 
 "$PROGRAM" join 'Papa 0' 'Papa 1' --by 'Family 0' --by 'Family 1' > /dev/null
@@ -61,6 +62,20 @@ awk 'function is_home(f) { return f % 12 == 0 || f % 11 == 0 }
 if grep -F 'known only in' status.txt; then exit 1; fi
 "$PROGRAM" fair > list.txt
 grep -qF ': 0 gifts suggested' list.txt
+
+# Every variety is still dwindling, so each has a line of growers, which the last harvest and the
+# gifts decide. Family 0 keeps Papa 40 private.
+awk -F, 'FNR == 1 { next }
+  FILENAME == "harvest.csv" { has[($2 == "Papa 1" ? "Papa 0" : $2) "," $1] += $3; next }
+  { has[$3 "," $1] -= $4; has[$3 "," $2] += $4 }
+  END { for (key in has) if (has[key] > 0 && key != "Papa 40,Family 0") print key "," has[key] }' \
+  harvest.csv gifts.csv | LC_ALL=C sort -t, -k1,1 -k3,3nr -k2,2 | awk -F, '
+  ++count[$1] <= 3 { named[$1] = named[$1] (count[$1] > 1 ? ", " : "") $2 " (Valley " substr($2, 8) % 12 ")" }
+  END {
+    for (name in count) print "  " name (name == "Papa 0" ? " = Papa 1" : "") ": " named[name] \
+      (count[name] > 3 ? " and " count[name] - 3 " more" : "")
+  }' | sort > growers.txt
+sed 1,3d list.txt | sort | cmp - growers.txt
 
 "$PROGRAM" split 'Papa 0' 'Papa 1' > /dev/null
 "$PROGRAM" share 'Family 0' 'Papa 40' > /dev/null
