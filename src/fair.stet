@@ -8,7 +8,7 @@ import ./planning {
   Fair, Suggestion, absent_givers, asked_of, gifts_per_season, next_gift, open_harvests,
   respects_each_name, respects_givers,
 }
-import ./survey { Risk, Survey, survey }
+import ./survey { Risk, Survey, is_stock_of, survey, tubers_now }
 import ./variety { Variety, is_whole, names_linked_to, varieties }
 
 const tips_shown = 3
@@ -69,6 +69,9 @@ pub fn plan_fair(book: Book, season: Year) -> List<Plan> {
       plans_for(result, name) == if is_safe { 0 } else { 1 }
     }
   }
+
+  // Planning a gift moves no tubers.
+  claim every plan in result { is_stock_of(plan.survey.stock, plan.variety.records, season) }
 
   // A family that didn't report is unknown, so it isn't down for a gift.
   claim every plan in result {
@@ -143,7 +146,9 @@ spec fn is_sound(plans: [Plan], fair: Fair) -> Bool {
 }
 
 spec fn same_varieties(was: [Plan], now: [Plan]) -> Bool {
-  now.size == was.size and every i in 0..now.size { now[i].variety == was[i].variety }
+  now.size == was.size and every i in 0..now.size {
+    now[i].variety == was[i].variety and now[i].survey.stock == was[i].survey.stock
+  }
 }
 
 // Gives each variety its turn at one more gift. `round` counts from 0.
@@ -177,6 +182,7 @@ fn plan_round(edit plans: List<Plan>, edit fair: Fair, round: Int) {
 // Returns the plans in their order, with no gifts yet.
 fn blank_plans(book: Book, season: Year) -> List<Plan> {
   claim every plan in result { plan.gifts.is_empty() }
+  claim every plan in result { is_stock_of(plan.survey.stock, plan.variety.records, season) }
   claim every variety in varieties(book) {
     is_safe = survey(variety, book.families, season).state.risks().is_empty()
     every name in variety.names {
@@ -224,7 +230,7 @@ pub fn fair_list(book: Book, season: Year) -> Text {
     } else if not givers.is_empty() {
       to_fetch.push("{open_title(book, plan.variety)}: {givers.sorted().join(", ")}")
     } else {
-      growers = open_growers(plan)
+      growers = open_growers(plan, season)
       if growers.is_empty() { continue }
       left_out.push("{open_title(book, plan.variety)}: {name_growers(book, growers)}")
     }
@@ -294,7 +300,24 @@ pub fn tip_lines(plan: Plan) -> List<Text> {
 }
 
 // The families that have the variety now and don't keep it private, with the most tubers first.
-fn open_growers(plan: Plan) -> List<Text> {
+fn open_growers(plan: Plan, season: Year) -> List<Text> {
+  spec records = plan.variety.records
+  proved require is_stock_of(plan.survey.stock, records, season)
+  claim every family: Text {
+    result.has(family)
+      == (tubers_now(records, season, family) > 0 and not records.private_to.has(family))
+  }
+
+  // Nobody is there twice.
+  claim every family in result { result.count(each => each == family) == 1 }
+
+  // The most tubers come first, and a tie goes in order of name.
+  claim every at in 1..result.size {
+    ahead = tubers_now(records, season, result[at - 1])
+    behind = tubers_now(records, season, result[at])
+    ahead > behind or (ahead == behind and result[at - 1] <= result[at])
+  }
+
   stock = plan.survey.stock
   stock.keys()
     .filter(family => not plan.variety.records.private_to.has(family))
