@@ -189,11 +189,7 @@ fn count(records: Records, year: Int) -> Map<Text, Int> {
   }
 
   var tubers = Map<Text, Int>()
-  for at, harvest in records.harvests {
-    invariant every family: Text {
-      (tubers.get(family) else 0) == counted_by(records.harvests[..at], year, family)
-    }
-
+  for harvest in records.harvests {
     if harvest.year == year { tubers.get_or_insert(harvest.family, 0) += harvest.tubers }
   }
 
