@@ -114,6 +114,10 @@ Proved, for any records:
   results on the list and the slips, and the names picked for the list's titles, come only from
   families that don't keep it private. Nor is such a family picked as one whose seed could be fetched.
   That nothing else gets printed is only tested.
+- **Growers.** The families that are picked as a variety's growers are just those that have tubers of
+  it now and don't keep it private. Each is there once, the one with the most tubers first, and a tie
+  in order of name. Which varieties get a line of growers, and that it names the first three and counts
+  the rest, is only tested.
 - **Privacy lasts.** Only `share` takes away a family's wish to keep a name private. Recording a
   sheet, joining, splitting and forgetting never do. `private` adds that one family's wish under each
   of the variety's names, and `share` ends it under just the name that was typed. Neither changes
@@ -145,7 +149,8 @@ writes:
   records check that neither gifts nor missing rows make a steady variety dwindle.
 - That the fair's sheet keeps the rules above, that the printed list and the slips have the same gifts
   and the right names, tips and results, that in each round a gift is suggested when one is possible,
-  and that the list names just the seed that only absent families can spare.
+  that the list names just the seed that only absent families can spare, and that it has the right
+  lines of growers.
 - That none of those three changes with a private family's offers, tips or results, or with the
   spelling of a private name. Its count of tubers does affect them, and so does a gift that takes a
   place of its room.
@@ -162,7 +167,8 @@ Only tested by examples:
 - That a refused sheet leaves the file as it was.
 - That two runs at once, a kill, a power cut or a failing disk leave the old records or the new
   ones.
-- Size: test/large.sh runs 400 families and 3,000 names over 10 harvests, with and without replies.
+- Size: test/large.sh runs 400 families and 3,000 names over 10 harvests, with and without replies,
+  and checks the line of growers of every variety once the gifts are made.
 
 Checked whenever the book is read: that harvests, gifts, replies and wishes for privacy name only
 members, that no harvest, gift or reply is there twice, that no offer is above its count, and that each
