@@ -100,20 +100,21 @@ such families have gets no line.
 ## What's proved, and what's tested
 
 Proved, for any records:
-- **Offers.** Over the whole fair, the gifts of a variety that are asked of a family, added to those
-  it has already made, are never more than it offered at the latest harvest, or than half of what it
-  counted. That holds for joined names together, and for the one name that a gift is listed under.
+- **Offers.** A family is asked for a variety only if the whole fair's gifts from it, plus those it's
+  recorded as making since the latest harvest, come to no more than it offered then, and no more than
+  half of what it counted. That holds for joined names together, and for the one name that a gift is
+  listed under.
 - **Each variety once.** Every name is in exactly one variety. Each variety that's found at risk is
-  planned exactly once, and no other is. Which risks it has is only tested.
+  planned exactly once, and no other is. Finding the risks is only tested.
 - **Who's coming.** No gift is planned from or to a family that replied `no` for the latest harvest.
-  A family's gifts from the whole fair, added to the new varieties that it has been given since that
-  harvest, are never more than its room, unless it gets none. That room is used when it can be, and in
-  two rounds, is only tested.
+  A family is down for gifts only if they all fit in its room, beside the new varieties that it has been
+  given since that harvest. That room is used when it can be, and in two rounds, is only tested.
 - **Privacy at the fair.** No gift is planned from or to a family that keeps the variety private,
-  under any of its names, or to one that didn't report. The harvests that are picked for the tips and
-  results on the list and the slips, and the names picked for the list's titles, come only from
-  families that don't keep it private. Nor is such a family picked as one whose seed could be fetched.
-  That nothing else gets printed is only tested.
+  under any of its names, or to one that didn't report. The list and the slips take no tip or result
+  from a family that keeps it private. Nor is such a family picked as one whose seed could be fetched.
+  A name is picked for a title only if a family that doesn't keep the variety private has reported it,
+  or been given seed under it. So giving seed under a private name can make that name public. That
+  nothing else gets printed is only tested.
 - **Growers.** The families that are picked as a variety's growers are just those that have tubers of
   it now and don't keep it private. Each is there once, the one with the most tubers first, and a tie
   in order of name. Which varieties get a line of growers, and that it names the first three and counts
@@ -121,7 +122,8 @@ Proved, for any records:
 - **Privacy lasts.** Only `share` takes away a family's wish to keep a name private. Recording a
   sheet, joining, splitting and forgetting never do. `private` adds that one family's wish under each
   of the variety's names, and `share` ends it under just the name that was typed. Neither changes
-  anything else.
+  anything else. But a name that's joined to the variety after the wish was made is private only for as
+  long as it's joined.
 - **Other records stay.** A sheet changes no other year, and no other kind of record, except that a
   harvest sheet can add privacy. Without `--correct` it changes no recorded harvest, gift or reply,
   and no member's valley or altitude, and even with it no harvest row or reply is lost. Replies are
@@ -129,11 +131,14 @@ Proved, for any records:
   and its replies, and `join` and `split` touch only the join of their two names.
 - **Gifts have a harvest.** A sheet adds a gift, or changes its size, only in a year for which some
   family has reported a harvest.
-- **Joins.** Only `join` records one, and only when two different families confirm it, a grower of
-  each name. Two names count as one variety just when a chain of recorded joins links them.
+- **Joins.** Only `join` records one, and only when two different families confirm it: one that
+  has grown the first name, in any year, and one that has grown the second. Two names count as one
+  variety just when a chain of recorded joins links them.
 - **Losses.** A variety is found lost just when every family that counted, gave or received it has
-  reported none in a later year. A family that has listed two joined names in one harvest has to
-  report none under each name that it had. So a family's silence never makes a variety lost.
+  reported none in a later year. So it isn't lost while a family that had it stays silent. But with
+  joined names, a family's 0 under one name counts for them all, even if it was recorded before the
+  join. The exception is a family that has listed two of them in one harvest, which has to report none
+  under each name that it had.
 
 The proofs are about the book in memory and the plans that are made from it. They stop short of
 reading a sheet, matching a spelling, the file and the printed text. They also don't say that a good
@@ -158,7 +163,7 @@ writes:
 Only tested, by other generated inputs:
 - That each line of a sheet is read as one row, and that a line break in any cell, or a quote that's
   left open, is refused at its own row.
-- That a gift goes to the altitude nearest the giver's plot, when nothing else decides.
+- That a gift goes to the 200 m band of altitude nearest the giver's plot, when nothing else decides.
 
 Only tested by examples:
 - Other spellings, malformed sheets, the command line, the `variety` report, the notice about gifts
