@@ -237,6 +237,50 @@ test "status lists the varieties that need care, and who didn't report" with sce
   })
 }
 
+test "seed that's passed on twice neither hides a fall nor makes one" with scenarios {
+  with_families(() => {
+    harvest(2024, """
+      Quispe,Yana,100,10,,
+      Yupanqui,Yana,20,,,
+      Quispe,Wila,90,20,,
+      Mamani,Puka,60,30,,
+      """)
+    gifts(2024, "Quispe,Mamani,Yana,10\nQuispe,Mamani,Wila,20\nMamani,Yupanqui,Puka,30")
+    harvest(2025, """
+      Quispe,Yana,35,,,
+      Mamani,Yana,20,10,,
+      Yupanqui,Yana,20,,,
+      Quispe,Wila,55,,,
+      Mamani,Wila,20,10,,
+      Mamani,Puka,30,,,
+      Yupanqui,Puka,30,15,,
+      """)
+    gifts(2025, "Mamani,Yupanqui,Yana,10\nMamani,Yupanqui,Wila,10\nYupanqui,Huaman,Puka,15")
+    harvest(2026, """
+      Quispe,Yana,35,10,,
+      Mamani,Yana,10,,,
+      Yupanqui,Yana,30,,,
+      Quispe,Wila,45,,,
+      Mamani,Wila,10,,,
+      Yupanqui,Wila,0,,,
+      Mamani,Puka,30,,,
+      Yupanqui,Puka,15,,,
+      Huaman,Puka,15,,,
+      """)
+    expect papa("status --all") == """
+      After the 2026 harvest: 2 at risk, 0 unknown, 0 lost, 1 secure.
+
+      Variety  Tubers  Families  Unknown  Valleys  State
+      Wila         55         2        0        2  dwindling (35 fewer than in 2024)
+      Yana         75         3        0        3  dwindling (45 fewer than in 2024)
+      Puka         60         3        0        3  secure
+
+      Didn't report, so unknown: Condori
+      """
+    expect suggested() == ["Quispe,Huaman,Yana,10"]
+  })
+}
+
 test "names are joined only when a grower of each confirms it" with scenarios {
   with_families(() => {
     harvest(2022, "Quispe,Puka,40,,,\nQuispe,Wila,5,,,\nHuaman,Puka,9,,,\nMamani,Wila,0,,,")
