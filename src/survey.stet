@@ -83,6 +83,48 @@ spec fn has_two_rows(records: Records, family: Text) -> Bool {
   }
 }
 
+// The family may have had some at that year's harvest, and has no row for it.
+spec fn is_uncounted(records: Records, family: Text, year: Int) -> Bool {
+  until_then = records.harvests.filter(row => row.year <= year)
+  had_some = until_then.any(row => {
+    row.family == family
+      and row.tubers > 0
+      and not reported_none_after(until_then, family, row.year)
+  })
+
+  had_gift = records.gifts.any(gift => {
+    gift.year < year
+      and (gift.giver == family or gift.receiver == family)
+      and not reported_none_after(until_then, family, gift.year)
+  })
+
+  (had_some or had_gift)
+    and not records.harvests.any(row => row.family == family and row.year == year)
+}
+
+// Every grower counted the variety that year, and one that keeps its names apart counted each.
+spec fn all_counted(variety: Variety, year: Int) -> Bool {
+  every family: Text {
+    not is_uncounted(variety.records, family, year)
+      and if has_two_rows(variety.records, family) {
+        every _, own in variety.by_name { not is_uncounted(own, family, year) }
+      }
+  }
+}
+
+spec fn total(records: Records, year: Int) -> Int {
+  records.harvests.sum(row => if row.year == year { row.tubers } else { 0 })
+}
+
+// By the plain totals of two harvests that every grower counted, whatever gifts were made.
+spec fn has_lost_a_third(variety: Variety, since: Int, season: Year) -> Bool {
+  then = total(variety.records, since)
+  all_counted(variety, since)
+    and all_counted(variety, season)
+    and then > 0
+    and total(variety.records, season) * 3 <= then * 2
+}
+
 pub fn survey(variety: Variety, homes: Map<Text, Home>, season: Year) -> Survey {
   // A variety is lost just when every family that had it has since reported none.
   claim (result.state is :lost) == not any family: Text { may_have_variety(variety, family) }
@@ -93,6 +135,13 @@ pub fn survey(variety: Variety, homes: Map<Text, Home>, season: Year) -> Survey 
     if last.tubers > 0
         and harvests.all(other => other.family != last.family or other.year <= last.year) {
       result.state is not :lost
+    }
+  }
+
+  // No gift hides a fall: a living variety that has lost a third is dwindling.
+  claim every since in season - 3..season {
+    if result.state is :growing(risks) and has_lost_a_third(variety, since, season) {
+      risks.any(risk => risk is :dwindling(_))
     }
   }
 

@@ -128,3 +128,89 @@ test "a variety that loses no tuber never dwindles, whoever gives and whoever is
 
   expect fall(harvests, gifts) is none
 }
+
+// What each of the four families does after one harvest: a gift to another, if it has any to give.
+type Giving = [(Family, Count); 4]
+
+// Moves the tubers in `held`, and returns the gifts. A family can pass on what it was just given.
+fn hand_over(edit held: Map<Family, Int>, year: Year, giving: Giving) -> List<Gift> {
+  var gifts = List<Gift>()
+  for at, giver in Family.all {
+    (receiver, most) = giving[at]
+    tubers = min(most, held[giver])
+    if giver == receiver or tubers == 0 { continue }
+    held[giver] -= tubers
+    held[receiver] += tubers
+    gifts.push(gave(year, giver.text, receiver.text, tubers))
+  }
+
+  gifts
+}
+
+// How many tubers a planting gives back for every four.
+type Yield = Int where 0 <= it <= 6
+
+test "when every grower counts every year, the fall is that of the plain totals" (
+  first: [Count?; 4],
+  yields: [[Yield; 4]; 3],
+  givings: [Giving; 3],
+) {
+  var held = Map.of(Family.all, family => (family, (first[Int(family)] else 0) * 5))
+  var growers = Family.all.filter(family => held[family] > 0)
+  var harvests = growers.map(family => grew(2019, family.text, held[family])), gifts = List<Gift>()
+  for at in 0..3 {
+    made = hand_over(edit held, 2019 + at, givings[at])
+    growers = Family.all.filter(family => {
+      held[family] > 0 or made.any(gift => gift.giver == family.text)
+    })
+
+    for family in growers {
+      held[family] = held[family] * yields[at][Int(family)] / 4
+      harvests.push(grew(2020 + at, family.text, held[family]))
+    }
+
+    gifts.extend(made)
+  }
+
+  left = held.values().sum()
+  expected = [2021, 2020, 2019].filter_map(since => {
+    then = harvests.filter(row => row.year == since).sum(row => row.tubers)
+    if left > 0 and left * 3 <= then * 2 {
+      some(Risk.dwindling(Decline { since, fewer: then - left }))
+    } else {
+      none
+    }
+  })
+
+  expect fall(harvests, gifts) == expected.first()
+  expect fall(harvests, gifts.reversed()) == expected.first()
+}
+
+// Condori's tubers rise and fall by themselves, while the others' only change hands, or stay still.
+test "passing seed on doesn't change a fall, whoever was silent in the earlier years" (
+  own: [Count; 4],
+  first: [Count?; 4],
+  givings: [Giving; 3],
+  silent: Set<(Season, Family)>,
+) {
+  start = Map.of(Family.all, family => (family, Int(first[Int(family)] else 0)))
+  var held = copy start, still = List<Harvest>(), moved = List<Harvest>(), gifts = List<Gift>()
+  for year in 2019..=2022 {
+    row = grew(year, "Condori", own[year - 2019] * 10)
+    still.push(row)
+    moved.push(row)
+    for family in Family.all {
+      if 2020 <= year < 2022 and silent.has((year, family)) { continue }
+      if start[family] > 0 { still.push(grew(year, family.text, start[family])) }
+      if start[family] > 0 or gifts.any(gift => gift.receiver == family.text) {
+        moved.push(grew(year, family.text, held[family]))
+      }
+    }
+
+    if year < 2022 {
+      gifts.extend(hand_over(edit held, year, givings[year - 2019]))
+    }
+  }
+
+  expect fall(moved, gifts) == fall(still, [])
+}
