@@ -23,6 +23,8 @@
     private varieties private.
 11. Every family that's named under "At risk, with no gift to suggest" has tubers of that variety, and
     is named once on its line.
+12. A living variety whose growers all count it every year is called dwindling if a third has gone
+    since one of the three years before.
 
 ## Other rules
 - One name in two valleys is one potato, unless the secretary writes them differently, as in
@@ -44,8 +46,11 @@
 - Both families in a gift may have the variety until they report a later harvest. Until the next
   harvest is recorded, the gift also counts toward the receiver's tubers and valley.
 - A family whose tubers aren't known for both years adds nothing to a variety's fall.
-- Seed that was given away isn't a fall, unless the family that took it has lost it. Gifts made since
-  the latest harvest don't change a fall.
+- A fall is counted among the families that had a row in the earlier year, and those that their seed
+  has reached since, through however many hands. Any other new grower's tubers don't make up for it.
+- Passing seed on neither makes a fall nor hides one. What a family was given is no gain, even from a
+  giver that didn't count. Seed that was given away isn't a fall, unless the family that took it has
+  lost it. Gifts made since the latest harvest don't change a fall.
 - Offers last one season. An offer doesn't end privacy, and `harvest` says when one is being ignored.
 - Private means both "don't ask" and "don't tell". The fair's list and the slips don't show a family's
   private variety, or its tips and results for it. The secretary's own reports do.

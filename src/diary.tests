@@ -279,11 +279,11 @@ pub fn Diary.fall(self, name: Name) -> (Int, Int)? {
     var fewer = 0
     for family in Family.all {
       if @is_unknown(family, names, since) or @is_unknown(family, names, season) { continue }
-      before = @started_with(family, names, since, season) else continue
-      fall = before - (@counted(family, names, season) else 0)
+      if not @has_seed_of(family, names, since, season) { continue }
+      fall = @started_with(family, names, since, season) - (@counted(family, names, season) else 0)
       left_out = names
         .filter(each => @keeps_apart(family, name) and @is_unknown(family, [each], season))
-        .sum(each => @started_with(family, [each], since, season) else 0)
+        .sum(each => max(@started_with(family, [each], since, season), 0))
       fewer += if fall > 0 and left_out > 0 { max(fall - left_out, 0) } else { fall }
     }
 
@@ -293,15 +293,32 @@ pub fn Diary.fall(self, name: Name) -> (Int, Int)? {
   none
 }
 
-// The family's share, after the gifts before `season`, of the tubers that were counted in `since`.
-fn Diary.started_with(self, family: Family, names: [Name], since: Int, season: Int) -> Int? {
-  gifts = @gifts.filter(gift => names.has(gift.name) and since <= gift.year < season)
-  received = gifts
-    .filter(gift => gift.receiver == family and @counted(gift.giver, names, since) is not none)
-    .sum(gift => gift.tubers)
+fn Diary.gifts_between(self, names: [Name], since: Int, season: Int) -> List<Handover> {
+  @gifts.filter(gift => names.has(gift.name) and since <= gift.year < season)
+}
+
+// The family counted in `since`, or a chain of gifts leads to it from one that did. With four
+// families, no chain is longer than three gifts.
+fn Diary.has_seed_of(
+  self,
+  family: Family,
+  names: [Name],
+  since: Int,
+  season: Int,
+  links: Int = 3,
+) -> Bool {
+  @counted(family, names, since) is not none
+    or (links > 0 and @gifts_between(names, since, season).any(gift => {
+      gift.receiver == family and @has_seed_of(gift.giver, names, since, season, links - 1)
+    }))
+}
+
+// What the family counted in `since`, moved by the gifts before `season`.
+fn Diary.started_with(self, family: Family, names: [Name], since: Int, season: Int) -> Int {
+  gifts = @gifts_between(names, since, season)
+  received = gifts.filter(gift => gift.receiver == family).sum(gift => gift.tubers)
   given = gifts.filter(gift => gift.giver == family).sum(gift => gift.tubers)
-  counted = @counted(family, names, since)
-  if counted is none and received == 0 { none } else { (counted else 0) + received - given }
+  (@counted(family, names, since) else 0) + received - given
 }
 
 // The family may have had some at that harvest, and didn't say how many.

@@ -276,67 +276,148 @@ fn find_risks(stock: Map<Text, Int>, valleys: Set<Text>, decline: Decline?) -> L
 // Finds the latest of the last few years since which a third or more of the tubers have gone. Only
 // a family whose tubers are known for both years adds to the fall, so silence never looks like one.
 fn find_decline(variety: Variety, season: Year) -> Decline? {
+  claim every since in season - 3..season {
+    if has_lost_a_third(variety, since, season) { result is not none }
+  }
+
   records = variety.records
-  now = count(records, season)
-  left = now.values().sum()
+  left = records.harvests.sum(row => if row.year == season { Int(row.tubers) } else { 0 })
   unknown_now = uncounted(records, season)
   for since in reverse season - years_compared..season {
-    unknown_then = uncounted(records, since)
-    left_out = left_out_tubers(variety, since, season)
-    var fewer = 0
-    for family, tubers in follow_gifts(records, since, season) {
-      if unknown_then.has(family) or unknown_now.has(family) { continue }
-      fall = tubers - (now.get(family) else 0)
+    invariant every done in since..season { not has_lost_a_third(variety, done, season) }
 
-      // Tubers that were left out may have been counted under the other name, so they're no gain.
-      fewer += fall - (left_out.get(family) else 0).clamp(0, max(fall, 0))
-    }
-
+    compared = follow_seed(records, since, season)
+      .difference(uncounted(records, since))
+      .difference(unknown_now)
+    proof falls_cover_totals(records, compared, since, season)
+    var falls = find_falls(records, compared, since, season)
+    discount_left_out(edit falls, variety, since, season)
+    fewer = falls.values().sum()
     if fewer > 0 and fewer * 3 >= left + fewer { return Decline { since, fewer } }
   }
 
   none
 }
 
-// Returns the tubers that each family had in `since` under names that it keeps apart, and has left
-// out this season.
-fn left_out_tubers(variety: Variety, since: Int, season: Year) -> Map<Text, Int> {
-  var left_out = Map<Text, Int>()
-  for _, own in variety.by_name {
-    unknown = uncounted(own, season)
-    for family, tubers in follow_gifts(own, since, season) {
-      if unknown.has(family) and keeps_apart(variety.records, family) {
-        left_out.get_or_insert(family, 0) += tubers
-      }
+// These families counted all that was counted in `since`, and have given only to each other.
+spec fn holds_all_seed(families: Set<Text>, records: Records, since: Int, season: Year) -> Bool {
+  every row in records.harvests {
+    if row.year == since { families.has(row.family) }
+  }
+    and every gift in records.gifts {
+      if since <= gift.year < season and families.has(gift.giver) { families.has(gift.receiver) }
+    }
+}
+
+// Returns the families that counted the variety in `since`, and those that their seed has reached,
+// through however many hands, before this season's harvest.
+fn follow_seed(records: Records, since: Int, season: Year) -> Set<Text> {
+  claim holds_all_seed(result, records, since, season)
+
+  var families = Set.of(records.harvests.filter(row => row.year == since).map(row => row.family))
+  loop {
+    onward = records.gifts.filter(gift => {
+      since <= gift.year < season and families.has(gift.giver) and not families.has(gift.receiver)
+    })
+
+    if onward.is_empty() { return families }
+    for gift in onward { families.add(gift.receiver) }
+  }
+}
+
+spec fn counted_among(harvests: [Harvest], families: Set<Text>, year: Int) -> Int {
+  harvests.sum(row => if row.year == year and families.has(row.family) { row.tubers } else { 0 })
+}
+
+spec fn gained_among(gifts: [Gift], families: Set<Text>, since: Int, season: Year) -> Int {
+  gifts.sum(gift => {
+    received = if families.has(gift.receiver) { gift.tubers } else { 0 }
+    given = if families.has(gift.giver) { gift.tubers } else { 0 }
+    if since <= gift.year < season { received - given } else { 0 }
+  })
+}
+
+// Returns how many fewer tubers each of these families counts this season than it did in `since`,
+// allowing for every gift in between. Seed that was given away hasn't gone, unless the family that
+// took it has lost it.
+fn find_falls(records: Records, families: Set<Text>, since: Int, season: Year) -> Map<Text, Int> {
+  claim result.values().sum()
+    == counted_among(records.harvests, families, since)
+      + gained_among(records.gifts, families, since, season)
+      - counted_among(records.harvests, families, season)
+
+  var falls = Map<Text, Int>()
+  for at, row in records.harvests {
+    invariant falls.values().sum()
+      == counted_among(records.harvests[..at], families, since)
+        - counted_among(records.harvests[..at], families, season)
+
+    if row.year == since and families.has(row.family) {
+      falls.get_or_insert(row.family, 0) += row.tubers
+    }
+
+    if row.year == season and families.has(row.family) {
+      falls.get_or_insert(row.family, 0) -= row.tubers
     }
   }
 
-  left_out
+  spec counted = falls.values().sum()
+  for at, gift in records.gifts {
+    invariant falls.values().sum()
+      == counted + gained_among(records.gifts[..at], families, since, season)
+
+    if not (since <= gift.year < season) { continue }
+    if families.has(gift.receiver) { falls.get_or_insert(gift.receiver, 0) += gift.tubers }
+    if families.has(gift.giver) { falls.get_or_insert(gift.giver, 0) -= gift.tubers }
+  }
+
+  falls
+}
+
+// Takes out of each family's fall the names that it keeps apart, and has left out this season.
+fn discount_left_out(edit falls: Map<Text, Int>, variety: Variety, since: Int, season: Year) {
+  claim if all_counted(variety, since) and all_counted(variety, season) {
+    identical(falls, old falls)
+  }
+
+  var left_out = Map<Text, Int>()
+  for _, own in variety.by_name {
+    invariant if all_counted(variety, season) { left_out.is_empty() }
+
+    silent = uncounted(own, season)
+      .filter(family => falls.has(family) and keeps_apart(variety.records, family))
+    if silent.is_empty() { continue }
+    for family, fall in find_falls(own, silent, since, season) {
+      if fall > 0 { left_out.get_or_insert(family, 0) += fall }
+    }
+  }
+
+  // Tubers that were left out may have been counted under the other name, so they're no gain.
+  for family, tubers in left_out {
+    invariant if left_out.is_empty() { identical(falls, old falls) }
+
+    falls[family] -= min(tubers, max(falls[family], 0))
+  }
 }
 
 // The families that may have had some at that year's harvest, and didn't say.
 fn uncounted(records: Records, year: Int) -> Set<Text> {
+  claim every family: Text { result.has(family) == is_uncounted(records, family, year) }
+
   until_then = Records {
     harvests: records.harvests.filter(harvest => harvest.year <= year),
     gifts: records.gifts.filter(gift => gift.year < year),
   }
 
-  find_keepers(until_then).difference(Set.of(count(records, year).keys()))
+  find_keepers(until_then)
+    .difference(Set.of(records.harvests.filter(row => row.year == year).map(row => row.family)))
 }
 
-// Returns the tubers that were counted in `since`, moved by the gifts made before this season's
-// harvest. Seed that was given away hasn't gone, unless the family that took it has lost it.
-fn follow_gifts(records: Records, since: Int, season: Year) -> Map<Text, Int> {
-  counted = count(records, since)
-  gifts = records.gifts.filter(gift => since <= gift.year < season)
-  var tubers = copy counted
-  for gift in gifts {
-    if counted.has(gift.giver) { tubers.get_or_insert(gift.receiver, 0) += gift.tubers }
+// Gifts among the families cancel out, so their falls add up to at least the fall in the totals.
+proof fn falls_cover_totals(records: Records, families: Set<Text>, since: Int, season: Year) {
+  claim if holds_all_seed(families, records, since, season) {
+    counted_among(records.harvests, families, since) == total(records, since)
+      and gained_among(records.gifts, families, since, season) >= 0
+      and counted_among(records.harvests, families, season) <= total(records, season)
   }
-
-  for gift in gifts {
-    if tubers.has(gift.giver) { tubers[gift.giver] -= gift.tubers }
-  }
-
-  tubers
 }
