@@ -337,6 +337,17 @@ test "a row that's left out is unknown, even if the family lists a joined name" 
   })
 }
 
+test "a joined name that was left out for a year doesn't come back as a gain" with scenarios {
+  with_families(() => {
+    harvest(2024, "Quispe,Yana,50,,,\nQuispe,Puka,50,,,\nMamani,Puka,80,,,")
+    harvest(2025, "Quispe,Yana,50,,,\nMamani,Puka,130,,,")
+    harvest(2026, "Quispe,Yana,50,,,\nQuispe,Puka,50,,,\nMamani,Puka,50,,,")
+    _ = papa("join Yana Puka --by Quispe --by Mamani")
+    expect papa("status").lines()[3]
+      == "Yana = Puka     150         2        0        2  dwindling (80 fewer than in 2025)"
+  })
+}
+
 test "a gift counts once, and a correction can take it back" with scenarios {
   with_families(() => {
     harvest(2022, "Quispe,Puka,40,10,,")
