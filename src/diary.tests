@@ -280,10 +280,16 @@ pub fn Diary.fall(self, name: Name) -> (Int, Int)? {
     for family in Family.all {
       if @is_unknown(family, names, since) or @is_unknown(family, names, season) { continue }
       if not @has_seed_of(family, names, since, season) { continue }
-      fall = @started_with(family, names, since, season) - (@counted(family, names, season) else 0)
-      left_out = names
-        .filter(each => @keeps_apart(family, name) and @is_unknown(family, [each], season))
-        .sum(each => max(@started_with(family, [each], since, season), 0))
+      var fall = @fall_of(family, names, since, season), left_out = 0
+      for each in names.filter(_ => @keeps_apart(family, name)) {
+        part = @fall_of(family, [each], since, season)
+        if part > 0 and @is_unknown(family, [each], season) {
+          left_out += part
+        } else if @is_unknown(family, [each], since) {
+          fall -= part
+        }
+      }
+
       fewer += if fall > 0 and left_out > 0 { max(fall - left_out, 0) } else { fall }
     }
 
@@ -313,12 +319,16 @@ fn Diary.has_seed_of(
     }))
 }
 
-// What the family counted in `since`, moved by the gifts before `season`.
-fn Diary.started_with(self, family: Family, names: [Name], since: Int, season: Int) -> Int {
+// What the family counted in `since`, moved by the gifts before `season`, less what it counted
+// then.
+fn Diary.fall_of(self, family: Family, names: [Name], since: Int, season: Int) -> Int {
   gifts = @gifts_between(names, since, season)
   received = gifts.filter(gift => gift.receiver == family).sum(gift => gift.tubers)
   given = gifts.filter(gift => gift.giver == family).sum(gift => gift.tubers)
-  (@counted(family, names, since) else 0) + received - given
+  (@counted(family, names, since) else 0)
+    + received
+    - given
+    - (@counted(family, names, season) else 0)
 }
 
 // The family may have had some at that harvest, and didn't say how many.

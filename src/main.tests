@@ -343,7 +343,7 @@ test "a joined name that was left out for a year doesn't come back as a gain" wi
     harvest(2025, "Quispe,Yana,50,,,\nMamani,Puka,130,,,")
     harvest(2026, "Quispe,Yana,50,,,\nQuispe,Puka,50,,,\nMamani,Puka,50,,,")
     _ = papa("join Yana Puka --by Quispe --by Mamani")
-    expect papa("status").lines()[3]
+    expect papa("status --all").lines()[3]
       == "Yana = Puka     150         2        0        2  dwindling (80 fewer than in 2025)"
   })
 }

@@ -214,3 +214,52 @@ test "passing seed on doesn't change a fall, whoever was silent in the earlier y
 
   expect fall(moved, gifts) == fall(still, [])
 }
+
+// Two joined names, which Quispe keeps apart. Huaman's rows stand for its rows of the second.
+fn fall_when_joined(harvests: [Harvest], gifts: [Gift]) -> Risk? {
+  first = Records {
+    harvests: harvests.filter(row => row.family != "Huaman"),
+    gifts: gifts.filter(gift => gift.giver != "Huaman"),
+  }
+
+  second = Records {
+    harvests: harvests
+      .filter(row => row.family == "Huaman")
+      .map(row => Harvest { ..row, family: "Quispe" }),
+    gifts: gifts
+      .filter(gift => gift.giver == "Huaman")
+      .map(gift => Gift { ..gift, giver: "Quispe" }),
+  }
+
+  variety = Variety {
+    names: ["Puka", "Wila"],
+    records: Records {
+      harvests: first.harvests + second.harvests,
+      gifts: first.gifts + second.gifts,
+    },
+    by_name: Map.of_pairs([("Puka", first), ("Wila", second)]),
+  }
+
+  copy survey(variety, homes(), 2022).state.risks().first_where(risk => risk is :dwindling(_))
+}
+
+// For 2019, 2020 and 2021: a count, or no row, and how many tubers were then given to Mamani.
+type Years = [(Count?, Count); 3]
+
+test "a name that was left out in earlier years counts just as a silent family does" (
+  first: (Years, Count),
+  second: (Years, Count),
+  others: [Count; 4],
+) {
+  var harvests = List<Harvest>(), gifts = List<Gift>()
+  for at, tubers in others { harvests.push(grew(2019 + at, "Mamani", tubers * 5)) }
+  for (family, (years, latest)) in [("Quispe", first), ("Huaman", second)] {
+    harvests.extend([grew(2018, family, 20), grew(2022, family, latest)])
+    for at, (count, given) in years {
+      if count is some(tubers) { harvests.push(grew(2019 + at, family, tubers + given + 1)) }
+      if given > 0 { gifts.push(gave(2019 + at, family, "Mamani", given)) }
+    }
+  }
+
+  expect fall_when_joined(harvests, gifts) == fall(harvests, gifts)
+}
