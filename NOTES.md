@@ -38,7 +38,8 @@
   silent later. One that had some and never reports again stays unknown for good.
 - Once names are joined, a family's report under one of them is its report on the whole variety,
   unless it has ever listed two of them in one harvest. Then a name that it leaves out is unknown,
-  and is neither a fall nor a loss, until it reports under that name again.
+  and is neither a fall nor a loss, until it reports under that name again. Nor is it a gain when it
+  comes back: since a year that left it out, only the family's other names are compared.
 - A gift is listed under the name that the family offered it under. The limits on a gift hold for that
   name alone, and for all the joined names together.
 - "Near the giver's altitude" means its plot: the altitude of its row in the latest harvest, under the

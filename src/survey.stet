@@ -374,27 +374,38 @@ fn find_falls(records: Records, families: Set<Text>, since: Int, season: Year) -
   falls
 }
 
-// Takes out of each family's fall the names that it keeps apart, and has left out this season.
+// Takes out of each family's fall the names that it keeps apart, and left out in either year.
 fn discount_left_out(edit falls: Map<Text, Int>, variety: Variety, since: Int, season: Year) {
   claim if all_counted(variety, since) and all_counted(variety, season) {
     identical(falls, old falls)
   }
 
+  if variety.by_name.size == 1 { return }  // Nobody can keep one name apart.
   var left_out = Map<Text, Int>()
   for _, own in variety.by_name {
-    invariant if all_counted(variety, season) { left_out.is_empty() }
+    invariant if all_counted(variety, since) and all_counted(variety, season) {
+      left_out.is_empty() and identical(falls, old falls)
+    }
 
-    silent = uncounted(own, season)
+    unknown_then = uncounted(own, since)
+    unknown_now = uncounted(own, season)
+    silent = unknown_then.union(unknown_now)
       .filter(family => falls.has(family) and keeps_apart(variety.records, family))
     if silent.is_empty() { continue }
     for family, fall in find_falls(own, silent, since, season) {
-      if fall > 0 { left_out.get_or_insert(family, 0) += fall }
+      if fall > 0 and unknown_now.has(family) {
+        left_out.get_or_insert(family, 0) += fall
+      } else if unknown_then.has(family) {
+        falls[family] -= fall
+      }
     }
   }
 
-  // Tubers that were left out may have been counted under the other name, so they're no gain.
+  // Tubers that are left out now may have been counted under the other name, so they're no gain.
   for family, tubers in left_out {
-    invariant if left_out.is_empty() { identical(falls, old falls) }
+    invariant if all_counted(variety, since) and all_counted(variety, season) {
+      identical(falls, old falls)
+    }
 
     falls[family] -= min(tubers, max(falls[family], 0))
   }
