@@ -717,6 +717,48 @@ test "each gift of joined names goes near the plot of the name it's listed under
   })
 }
 
+test "one bad result doesn't send a gift far from the giver's plot" with scenarios {
+  scenarios.run(main, autostart: false, () => {
+    _ = papa(
+      "families -",
+      """
+        family,valley,altitude
+        Quispe,Lares,3900
+        Mamani,Pisac,3900
+        Condori,Pisac,2400
+        Ccori,Pisac,2700
+        Apaza,Pisac,4300
+        """,
+    )
+    _ = papa(
+      "harvest 2026 -",
+      """
+        family,variety,tubers,offered,fared,altitude
+        Quispe,Yana,100,10,pests,
+        Quispe,Maki,60,10,frost,2500
+        Mamani,Puka,50,,,
+        Condori,Puka,50,,,
+        Ccori,Puka,50,,,
+        Apaza,Puka,50,,,
+        """,
+    )
+    expect papa("fair") == """
+      Seed fair after the 2026 harvest: 2 gifts suggested.
+
+      Maki (known in only one valley)
+        Quispe (Lares) gives 10 Maki to Ccori (Pisac, 2700 m)
+          Results at 2600-2799 m: none yet
+
+      Yana (known in only one valley)
+        Quispe (Lares) gives 10 Yana to Mamani (Pisac, 3900 m)
+          Results at 3800-3999 m: 1 pests
+
+      At risk, with no gift to suggest:
+        Puka: Apaza (Pisac), Ccori (Pisac), Condori (Pisac) and 1 more
+      """
+  })
+}
+
 test "every variety's first gift is planned before any second one" with scenarios {
   with_families(() => {
     _ = papa("families -", "family,valley,altitude\nApaza,Lares,3900")
