@@ -1,4 +1,4 @@
-import ./book { Gift }
+import ./book { Gift, Outcome }
 import ./samples { gave, grew, homes, puka }
 import ./survey { survey }
 
@@ -85,6 +85,54 @@ test "a gift goes to the band nearest this season's plot, wherever the giver liv
   is_second_nearer = (second / 200 - plot / 200).abs() < (first / 200 - plot / 200).abs()
   expect plan_at(edit fair, Records { harvests })
     == "Quispe to {if is_second_nearer { "Mamani" } else { "Condori" }} 10"
+}
+
+// One of a few neighboring bands, so that ties are common.
+type Level = Int where 15 <= it <= 20
+
+// A family that could take the gift, in a new valley or in the giver's.
+data Taker { level: Level, is_new_valley: Bool }
+
+test "a gift goes to a new valley, then where it did well, then near the plot, whatever the results" (
+  plot: Level,
+  takers: [Taker; 3],
+  results: [(Level, Outcome)?; 8],
+) {
+  names = ["Condori", "Mamani", "Yupanqui"]
+  var fair = Fair { ..new_fair(), reporters: Set.of(names.map(name => copy name)) }
+  for at, taker in takers {
+    valley = if taker.is_new_valley { "Pisac" } else { "Lares" }
+    fair.homes[names[at]] = Home { valley, altitude: taker.level * 200 + 199 - at * 90 }
+  }
+
+  var harvests: List<Harvest> = [
+    Harvest { ..grew(2022, "Quispe", 100, 10), altitude: plot * 200 + 50 },
+  ]
+  var balance = Map<Int, Int>()  // By band: the good and fair results, less the bad ones.
+  for at, result in results {
+    (level, fared) = result else continue
+    harvests.push(Harvest { ..grew(2010 + at, "Huaman", 0), altitude: level * 200, fared })
+    balance.get_or_insert(level, 0) += if fared is :good | :fair { 1 } else { -1 }
+  }
+
+  planned = plan_at(edit fair, Records { harvests })
+  chosen =
+    takers[names.find_where(name => planned == "Quispe to {name} 10") else panic("{planned}")]
+  score = balance.get(chosen.level) else 0
+  for other in takers {
+    expect chosen.is_new_valley or not other.is_new_valley
+    if chosen.is_new_valley != other.is_new_valley or score > 0 { continue }
+    other_score = balance.get(other.level) else 0
+    expect other_score <= 0
+
+    // Bad results cost a band one step, and the tie. They never send the gift further than that.
+    further = (chosen.level - plot).abs() - (other.level - plot).abs()
+    expect further <= match (score < 0, other_score < 0) {
+      (false, true) => 1
+      (true, false) => -2
+      else => 0
+    }
+  }
 }
 
 test "a family that didn't report, or may still have the variety, is passed over" {
