@@ -76,9 +76,11 @@ a third of its tubers have gone since one of the three years before.
 
 A variety at risk gets up to two gifts a season, of at most 10 tubers each, from whoever has the most
 to spare. They go to families that reported and don't have it: first to a valley that lacks it, then
-to an altitude where it has done well, or else one near the plot where the giver grew that name at
-the latest harvest. The fair is planned in two rounds, each in the list's order, so every variety has
-its turn at one gift before any gets a second.
+to a 200 m band of altitude where it has done well, which is one with more `good` and `fair` results
+than bad ones. Otherwise the band nearest the plot where the giver grew that name at the latest harvest
+wins, but one with more bad results than good and fair ones counts as one band further away, and loses
+a tie. The fair is planned in two rounds, each in the list's order, so every variety has its turn at
+one gift before any gets a second.
 
 A family that isn't coming neither gives nor receives, and one with no room left doesn't receive. Each
 suggested gift takes a place of its receiver's room. So does each variety that the family has been given

@@ -10,6 +10,8 @@ pub fn Band.of(altitude: Altitude) -> Band { Band { low: altitude - altitude % b
 
 pub fn Band.label(self) -> Text { "{@low}-{@low + band_meters - 1} m" }
 
+pub fn Band.steps_from(self, other: Band) -> Int { (@low - other.low).abs() / band_meters }
+
 pub fn outcomes_by_band(harvests: [Harvest]) -> Map<Band, List<Outcome>> {
   var outcomes = Map<Band, List<Outcome>>()
   for harvest in harvests {

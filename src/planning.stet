@@ -168,8 +168,8 @@ fn spare(records: Records, season: Year, family: Str) -> Int {
   limit - given.sum(each => each.tubers)
 }
 
-// Prefers a valley that lacks the variety, then a promising altitude, and then a family that's down
-// for fewer gifts.
+// Prefers a valley that lacks the variety, then a band where it did well, or else the one nearest
+// the plot, and then a family that's down for fewer gifts.
 fn choose_receiver(
   records: Records,
   found: Survey,
@@ -197,8 +197,13 @@ fn choose_receiver(
     home = fair.homes[family]
     band = Band.of(home.altitude)
     outlook = prospect(outcomes, band)
-    climb = if outlook is :did_well { 0 } else { (band.low - source.low).abs() }
-    (valleys.has(home.valley), Int(outlook), climb, fair.received.get(family) else 0, family)
+    distance = match outlook {
+      :did_well => 0
+      :unclear => band.steps_from(source)
+      :did_badly => band.steps_from(source) + 1
+    }
+
+    (valleys.has(home.valley), distance, Int(outlook), fair.received.get(family) else 0, family)
   })
 }
 
