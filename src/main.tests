@@ -281,6 +281,32 @@ test "seed that's passed on twice neither hides a fall nor makes one" with scena
   })
 }
 
+test "a variety isn't lost while a family that keeps it private has never reported on it"
+    with scenarios {
+  with_families(() => {
+    harvest(2025, "Quispe,Yana,9,,,\nMamani,Wila,8,,,")
+    harvest(2026, "Quispe,Yana,0,,,\nMamani,Wila,0,,,")
+    _ = papa("private Yupanqui Yana")
+    _ = papa("private Mamani Wila")
+    expect papa("status") == """
+      After the 2026 harvest: 0 at risk, 1 unknown, 1 lost, 0 secure.
+
+      Variety  Tubers  Families  Unknown  Valleys  State
+      Yana          ?         0        1        0  unknown
+      Wila          0         0        0        0  lost
+
+      Didn't report, so unknown: Condori, Huaman, Yupanqui
+      """
+    expect papa("variety Yana").contains("  Yupanqui  Ocongate  unknown  private\n")
+
+    // A row under any of the names is the family's word on the variety.
+    _ = papa("join Yana Wila --by Quispe --by Mamani")
+    expect papa("variety Yana").starts_with("Yana = Wila: unknown\n")
+    harvest(2025, "Yupanqui,Wila,0,,,")
+    expect papa("variety Yana").starts_with("Yana = Wila: lost\n")
+  })
+}
+
 test "names are joined only when a grower of each confirms it" with scenarios {
   with_families(() => {
     harvest(2022, "Quispe,Puka,40,,,\nQuispe,Wila,5,,,\nHuaman,Puka,9,,,\nMamani,Wila,0,,,")
