@@ -216,6 +216,7 @@ fn Diary.keeps_apart(self, family: Family, name: Name) -> Bool {
 }
 
 pub fn Diary.may_have(self, family: Family, name: Name) -> Bool {
+  if @is_private(family, name) and @reports_of(family, name).is_empty() { return true }
   names = @names_of(name)
   if not @keeps_apart(family, name) { return @may_have_under(family, names) }
   names.any(each => @may_have_under(family, [each]))

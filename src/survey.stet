@@ -138,6 +138,11 @@ pub fn survey(variety: Variety, homes: Map<Text, Home>, season: Year) -> Survey 
     }
   }
 
+  // Nor is it lost while a family that keeps it private has never reported on it.
+  claim every family in variety.records.private_to {
+    if harvests.all(row => row.family != family) { result.state is not :lost }
+  }
+
   // No gift hides a fall: a living variety that has lost a third is dwindling.
   claim every since in season - 3..season {
     if result.state is :growing(risks) and has_lost_a_third(variety, since, season) {
