@@ -25,6 +25,7 @@
     is named once on its line.
 12. A living variety whose growers all count it every year is called dwindling if a third has gone
     since one of the three years before.
+13. No variety is lost while a family that keeps it private has never reported on it.
 
 ## Other rules
 - One name in two valleys is one potato, unless the secretary writes them differently, as in

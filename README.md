@@ -70,9 +70,10 @@ a wrong command line or a file that can't be read or written.
 ## How it decides
 
 Reports are about the latest harvest. A variety is **lost** when every family that had it has since
-reported none, and **unknown** when nobody has counted any but somebody may have it. It's **at risk**
-if it's known in only one valley, if under 30 tubers are known, or if it's dwindling, which means that
-a third of its tubers have gone since one of the three years before.
+reported none, and **unknown** when nobody has counted any but somebody may have it. A family that
+keeps it private, and has never had a row under any of its names, may have it. It's **at risk** if it's
+known in only one valley, if under 30 tubers are known, or if it's dwindling, which means that a third
+of its tubers have gone since one of the three years before.
 
 A variety at risk gets up to two gifts a season, of at most 10 tubers each, from whoever has the most
 to spare. They go to families that reported and don't have it: first to a valley that lacks it, then

@@ -76,6 +76,11 @@ spec fn may_have_variety(variety: Variety, family: Text) -> Bool {
       and any _, own in variety.by_name { may_have(own, family) })
 }
 
+// The family keeps the variety private, and has never had a row for it.
+spec fn keeps_unreported(records: Records, family: Text) -> Bool {
+  records.private_to.has(family) and records.harvests.all(row => row.family != family)
+}
+
 spec fn has_two_rows(records: Records, family: Text) -> Bool {
   any row in records.harvests {
     row.family == family
@@ -126,8 +131,11 @@ spec fn has_lost_a_third(variety: Variety, since: Int, season: Year) -> Bool {
 }
 
 pub fn survey(variety: Variety, homes: Map<Text, Home>, season: Year) -> Survey {
-  // A variety is lost just when every family that had it has since reported none.
-  claim (result.state is :lost) == not any family: Text { may_have_variety(variety, family) }
+  // A variety is lost just when every family that had it has since reported none, and every one
+  // that keeps it private has reported on it.
+  claim (result.state is :lost) == not any family: Text {
+    may_have_variety(variety, family) or keeps_unreported(variety.records, family)
+  }
 
   // Silence never loses a variety: it's enough that a family had some when it last mentioned it.
   spec harvests = variety.records.harvests
@@ -152,7 +160,7 @@ pub fn survey(variety: Variety, homes: Map<Text, Home>, season: Year) -> Survey 
 
   claim is_stock_of(result.stock, variety.records, season)
 
-  keepers = find_variety_keepers(variety)
+  keepers = find_variety_keepers(variety).union(find_unreported(variety.records))
   prove every harvest in harvests {
     keepers.has(harvest.family) == may_have_variety(variety, harvest.family)
   }
@@ -186,6 +194,12 @@ fn find_variety_keepers(variety: Variety) -> Set<Text> {
   }
 
   keepers
+}
+
+fn find_unreported(records: Records) -> Set<Text> {
+  claim every family: Text { result.has(family) == keeps_unreported(records, family) }
+
+  Set.of(records.private_to.filter(family => records.harvests.all(row => row.family != family)))
 }
 
 // The family has listed two of the variety's names in one harvest, so it has seed under each, and
