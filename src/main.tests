@@ -389,6 +389,39 @@ test "a gift counts once, and a correction can take it back" with scenarios {
   })
 }
 
+const gift_columns = "from,to,variety,tubers"
+
+test "a gift can't be given again, changed or taken back under its other name" with scenarios {
+  command = each("gifts 2026 -", "gifts 2026 - --correct")
+  with_families(() => {
+    harvest(2026, "Quispe,Yana,40,20,,\nHuaman,Puka,6,,,")
+    _ = papa("join Yana Puka --by Quispe --by Huaman")
+    gifts(2026, "Quispe,Mamani,Yana,10")
+    for tubers in [0, 6, 10] {
+      expect refused(command, "{gift_columns}\nQuispe,Mamani,Puka,{tubers}")
+        == "row 2: Quispe's gift of Puka to Mamani is recorded under Yana, so use that name"
+    }
+
+    expect refused(command, "{gift_columns}\nQuispe,Yupanqui,Yana,4\nQuispe,Yupanqui,Puka,4")
+      == "row 3: Quispe's gift of Puka to Yupanqui is recorded under Yana, so use that name"
+
+    // One sheet can move a gift to the other name, if it takes it back first.
+    _ = papa("gifts 2026 - --correct", "{gift_columns}\nQuispe,Mamani,Yana,0\nQuispe,Mamani,Puka,6")
+    expect papa("variety Yana").ends_with("Gifts\n  2026: Quispe gave Mamani 6 tubers")
+  })
+}
+
+test "gifts that were recorded under both names can each be lowered or taken back" with scenarios {
+  with_families(() => {
+    harvest(2026, "Quispe,Yana,40,20,,\nHuaman,Puka,6,,,")
+    gifts(2026, "Quispe,Mamani,Yana,10\nQuispe,Mamani,Puka,6")
+    _ = papa("join Yana Puka --by Quispe --by Huaman")
+    _ = papa("gifts 2026 - --correct", "{gift_columns}\nQuispe,Mamani,Yana,9\nQuispe,Mamani,Puka,5")
+    _ = papa("gifts 2026 - --correct", "{gift_columns}\nQuispe,Mamani,Yana,0\nQuispe,Mamani,Puka,0")
+    expect not papa("variety Yana").contains("Gifts")
+  })
+}
+
 test "a sheet of gifts with a mistake is refused whole" with scenarios {
   with_families(() => {
     harvest(2021, "Quispe,Puka,40,10,,")
