@@ -91,7 +91,7 @@ pub fn Diary.note(edit self, step: Step) -> Bool {
       return @note_report(Report { ..row, tip: was?.tip, plot: none }, is_correction)
     }
     :run_out(year, family, name) => return @note_report(Report { year, family, name }, true)
-    :give(gift, is_correction) => return @note_gift(gift, is_correction)
+    :give(gift, is_correction) => return @note_gifts([gift], is_correction)
     :reply(year, family, answer, is_correction) => {
       if @season() != year or not @homes.has(family) { return false }
       is_change = @replies.get((year, family)) is some(was) and was != answer
@@ -150,6 +150,18 @@ fn Diary.note_report(edit self, row: Report, is_correction: Bool) -> Bool {
   true
 }
 
+// Writes down a sheet of gifts from one harvest: all of its rows, or none.
+pub fn Diary.note_gifts(edit self, rows: [Handover], is_correction: Bool) -> Bool {
+  if Set.of(rows.map(row => (row.giver, row.receiver, row.name))).size < rows.size { return false }
+  var after = copy self
+  for row in rows {
+    if not after.note_gift(row, is_correction) { return false }
+  }
+
+  @gifts = after.gifts
+  true
+}
+
 fn Diary.note_gift(edit self, gift: Handover, is_correction: Bool) -> Bool {
   is_possible = (gift.tubers == 0 or @reports.any(each => each.year == gift.year))
     and @names.has(gift.name)
@@ -159,6 +171,9 @@ fn Diary.note_gift(edit self, gift: Handover, is_correction: Bool) -> Bool {
   others = @gifts.filter(each => Handover { ..each, tubers: gift.tubers } != gift)
   is_change = others.size < @gifts.size and not @gifts.has(gift)
   if not is_possible or (is_change and not is_correction) { return false }
+
+  has_twin = @names_of(gift.name).any(name => others.any(each => Handover { ..each, tubers: gift.tubers } == Handover { ..gift, name }))
+  if has_twin and others.size == @gifts.size { return false }
 
   @gifts = others
   if gift.tubers > 0 { @gifts.push(gift) }

@@ -1,7 +1,7 @@
 // Takes generated steps in both the program and the diary.
 import json
 import ./book { Book, Gift, Harvest, Home, Join, Reply }
-import ./diary { Answer, Diary, Family, Name, Report, Season, Step }
+import ./diary { Answer, Diary, Family, Handover, Name, Report, Season, Step }
 import ./forgetting
 import ./naming
 import ./privacy
@@ -48,10 +48,7 @@ fn carry_out(edit book: Book, step: Step, members: [Family]) -> Text {
       recording.record_harvest(edit book, row.year, sheet, is_correction)
     }
     :run_out(year, family, name) => report(edit book, Report { year, family, name }, "", true)
-    :give(gift, is_correction) => {
-      cells = "{gift.giver.text},{gift.receiver.text},{gift.name.name},{gift.tubers}"
-      recording.record_gifts(edit book, gift.year, "from,to,variety,tubers\n{cells}", is_correction)
-    }
+    :give(gift, is_correction) => give(edit book, gift.year, [gift], is_correction)
     :reply(year, family, answer, is_correction) => {
       reply(edit book, year, family, answer, is_correction)
     }
@@ -81,6 +78,16 @@ fn report(edit book: Book, row: Report, offer: Str, is_correction: Bool) -> Text
     {required_cells(row, offer)},{row.tip?.name else ""},{altitude}
     """
   recording.record_harvest(edit book, row.year, sheet, is_correction)
+}
+
+fn give(edit book: Book, year: Season, gifts: [Handover], is_correction: Bool) -> Text {
+  rows = gifts.map(gift => "{gift.giver.text},{gift.receiver.text},{gift.name.name},{gift.tubers}")
+  recording.record_gifts(
+    edit book,
+    year,
+    "from,to,variety,tubers\n{rows.join("\n")}",
+    is_correction,
+  )
 }
 
 fn reply(
@@ -150,6 +157,55 @@ test "after each step, the book holds just what the diary does" (steps: List<Ste
   }
 
   expect_same_records(json.decode_saved<Book>(json.encode(book)), diary)
+}
+
+// Three families and a few tubers, so that rows often meet the same gift, or a limit.
+type Pair = Int where 0 <= it <= 3
+type Few = Int where 0 <= it <= 6
+
+const pairs: [(Family, Family); 4] = [
+  (:quispe, :mamani),
+  (:quispe, :huaman),
+  (:mamani, :quispe),
+  (:huaman, :mamani),
+]
+
+fn handovers(year: Season, rows: [(Pair, Name, Few)?]) -> List<Handover> {
+  rows.filter_map(row => {
+    (pair, name, tubers) = try row
+    Handover { year, giver: pairs[pair].0, receiver: pairs[pair].1, name, tubers }
+  })
+}
+
+// The earlier gifts come before the counts and the join, so they may be ones that are now refused.
+test "a sheet of several gifts is recorded, or refused, just as in the diary" (
+  earlier: [(Pair, Name, Few)?; 6],
+  last_year: [(Pair, Name, Few)?; 2],
+  counts: [(Family, Name, Few)?; 6],
+  rows: [(Pair, Name, Few)?; 3],
+  is_correction: Bool,
+) {
+  var steps: List<Step> = [
+    :forget_row(2022, :quispe, :puka),
+    :report(Report { year: 2020, family: :huaman, name: :puka, kept: 1 }, false),
+  ]
+  for gift in handovers(2020, last_year) + handovers(2022, earlier) {
+    steps.push(:give(gift, true))
+  }
+
+  for count in counts {
+    (family, name, kept) = count else continue
+    steps.push(:report(Report { year: 2022, family, name, kept }, true))
+  }
+
+  var (book, diary) = play(steps + [:join(:puka, :yana)])
+  sheet = handovers(2022, rows)
+  if diary.note_gifts(sheet, is_correction) {
+    _ = give(edit book, 2022, sheet, is_correction)
+    expect_same_records(book, diary)
+  } else {
+    expect give(edit book, 2022, sheet, is_correction) fails _
+  }
 }
 
 test "a harvest sheet of any year tells of just the offers that the fair will ignore" (

@@ -7,7 +7,7 @@ import ./book {
 import ./refusal { refusal }
 import ./sheet { Row }
 import ./spelling { Spellings }
-import ./variety { name_groups, varieties }
+import ./variety { linked, name_groups, varieties }
 
 // A family may only move if `is_correction`, since a second family with the same name would
 // otherwise take the first one's varieties to its own valley.
@@ -169,12 +169,23 @@ spec fn gifts_have_harvests(was: Book, now: Book) -> Bool {
   }
 }
 
+// A gift that's new has no twin, with the same year and families, under a name that's joined to its.
+spec fn gifts_have_one_name(was: Book, now: Book) -> Bool {
+  every name: Text, other: Text, when: Year, giver: Text, receiver: Text {
+    is_new = was.gift_of(name, when, giver, receiver) is none and now.gift_of(name, when, giver, receiver) is not none
+    if is_new and other != name and linked(was.joins, name, other) {
+      now.gift_of(other, when, giver, receiver) is none
+    }
+  }
+}
+
 // The gifts are facts, so one may be more than was offered. A row of 0 says that it didn't happen,
 // and is allowed in any year, so that a misfiled gift can be taken back.
 pub fn record_gifts(edit book: Book, year: Year, file: [u8], is_correction: Bool) -> Text {
   claim same_replies(old book, book)
   claim gifts_last(old book, book, year, is_correction)
   claim gifts_have_harvests(old book, book)
+  claim gifts_have_one_name(old book, book)
   claim same_privacy(old book, book) and same_harvests(old book, book)
   claim book.joins == old book.joins and book.families == old book.families
 
