@@ -63,6 +63,10 @@ that's left out means "unknown".
 **A cell can't have a line break in it,** even a tip. Such a sheet is refused, with the row where that
 cell begins, since a stray quote that swallows the next rows looks just the same.
 
+**A gift has one name.** With or without `--correct`, a row is refused if its giver, receiver and year
+have a gift under another of the variety's names and none under the row's own, counting the sheet's
+earlier rows. The message gives the recorded name.
+
 A sheet with a mistake is refused whole. Rows can be added later, but changing a harvest, a gift, a
 reply, or a family's valley or altitude takes `--correct`. The exit code is 1 for a refusal, and 2 for
 a wrong command line or a file that can't be read or written.

@@ -224,6 +224,10 @@ pub fn Book.remove_harvest(edit self, name: Str, year: Year, family: Str) {
   }
 }
 
+pub fn Book.gift(self, name: Str, year: Year, giver: Str, receiver: Str) -> read Gift? {
+  (try @names.get(name)).gifts.first_where(each => each.matches(year, giver, receiver))
+}
+
 // Replaces what the giver gave the receiver under this name that year. 0 tubers is no gift.
 pub fn Book.set_gift(edit self, name: Str, year: Year, giver: Str, receiver: Str, tubers: Tubers) {
   require @names.has(name), @families.has(giver), @families.has(receiver), giver != receiver

@@ -172,7 +172,11 @@ fn Diary.note_gift(edit self, gift: Handover, is_correction: Bool) -> Bool {
   is_change = others.size < @gifts.size and not @gifts.has(gift)
   if not is_possible or (is_change and not is_correction) { return false }
 
-  has_twin = @names_of(gift.name).any(name => others.any(each => Handover { ..each, tubers: gift.tubers } == Handover { ..gift, name }))
+  has_twin = @names_of(gift.name).any(
+    name => others.any(
+      each => Handover { ..each, tubers: gift.tubers } == Handover { ..gift, name }
+    )
+  )
   if has_twin and others.size == @gifts.size { return false }
 
   @gifts = others

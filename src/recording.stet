@@ -7,7 +7,7 @@ import ./book {
 import ./refusal { refusal }
 import ./sheet { Row }
 import ./spelling { Spellings }
-import ./variety { linked, name_groups, varieties }
+import ./variety { are_name_groups, linked, name_groups, varieties }
 
 // A family may only move if `is_correction`, since a second family with the same name would
 // otherwise take the first one's varieties to its own valley.
@@ -169,10 +169,12 @@ spec fn gifts_have_harvests(was: Book, now: Book) -> Bool {
   }
 }
 
-// A gift that's new has no twin, with the same year and families, under a name that's joined to its.
+// A gift that's new has no twin, with the same year and families, under a name that's joined to
+// its.
 spec fn gifts_have_one_name(was: Book, now: Book) -> Bool {
   every name: Text, other: Text, when: Year, giver: Text, receiver: Text {
-    is_new = was.gift_of(name, when, giver, receiver) is none and now.gift_of(name, when, giver, receiver) is not none
+    is_new = was.gift_of(name, when, giver, receiver) is none
+      and now.gift_of(name, when, giver, receiver) is not none
     if is_new and other != name and linked(was.joins, name, other) {
       now.gift_of(other, when, giver, receiver) is none
     }
@@ -192,10 +194,12 @@ pub fn record_gifts(edit book: Book, year: Year, file: [u8], is_correction: Bool
   has_harvest = book.has_harvest(year)
   families = Spellings(book.families.keys())
   names = Spellings(book.names.keys())
+  groups = name_groups(book)
   var seen = Set<(Text, Text, Text)>(), recorded = 0, is_misfiled = false
   sheet.each_row(file, ["from", "to", "variety", "tubers"], [], row => {
     invariant gifts_last(old book, book, year, is_correction)
     invariant gifts_have_harvests(old book, book)
+    invariant gifts_have_one_name(old book, book)
 
     // That's a mistake in the year and not in this row, so it's refused below.
     if not has_harvest and row.number("tubers", max_tubers) > 0 {
@@ -210,7 +214,11 @@ pub fn record_gifts(edit book: Book, year: Year, file: [u8], is_correction: Bool
     if giver == receiver { fail refusal("{giver} can't give to itself") }
     gift = "{giver}'s gift of {name} to {receiver}"
     if not seen.add((giver, receiver, name)) { fail refusal("{gift} is listed twice") }
-    was = book.names[name].gifts.first_where(each => each.matches(year, giver, receiver))?.tubers
+    was = book.gift(name, year, giver, receiver)?.tubers
+    if was is none and name_of_gift(book, groups, name, year, giver, receiver) is some(other) {
+      fail refusal("{gift} is recorded under {other}, so use that name")
+    }
+
     if not is_correction and was is some(before) and before != tubers {
       fail refusal("{gift} is already recorded as {before}. To change it, add --correct")
     }
@@ -229,6 +237,29 @@ pub fn record_gifts(edit book: Book, year: Year, file: [u8], is_correction: Bool
   } else {
     summary
   }
+}
+
+// Returns the name that this gift is recorded under, among all the names of its variety.
+fn name_of_gift(
+  book: Book,
+  groups: [List<Text>],
+  name: Text,
+  year: Year,
+  giver: Text,
+  receiver: Text,
+) -> Text? {
+  require book.names.has(name)
+  proved require are_name_groups(groups, book)
+  claim if result is none {
+    every other: Text {
+      if linked(book.joins, name, other) or linked(book.joins, other, name) {
+        book.gift_of(other, year, giver, receiver) is none
+      }
+    }
+  }
+
+  names = groups.first_where(group => group.has(name)) else panic("every name is in a variety")
+  copy names.first_where(each => book.gift(each, year, giver, receiver) is not none)
 }
 
 // Other years are as they were. In this one no reply is lost, and only a correction changes one.

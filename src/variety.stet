@@ -43,6 +43,18 @@ pub fn varieties(book: Book) -> List<Variety> {
   name_groups(book).map(names => gather(book, names))
 }
 
+// Each group has just the names that are linked to any one of them.
+pub spec fn are_name_groups(groups: [List<Text>], book: Book) -> Bool {
+  every names in groups {
+    every name in names {
+      every other, _ in book.names {
+        names.has(other) == linked(book.joins, name, other)
+          and names.has(other) == linked(book.joins, other, name)
+      }
+    }
+  }
+}
+
 // Returns the names of each variety.
 pub fn name_groups(book: Book) -> List<List<Text>> {
   claim every name, _ in book.names { result.count(names => names.has(name)) == 1 }
@@ -51,6 +63,8 @@ pub fn name_groups(book: Book) -> List<List<Text>> {
       book.names.has(name) and names == names_linked_to(book, name)
     }
   }
+
+  claim are_name_groups(result, book)
 
   labels = label_names(book)
   all = book.names.keys()
