@@ -422,6 +422,60 @@ test "gifts that were recorded under both names can each be lowered or taken bac
   })
 }
 
+test "a family can't give more than it counted and was given" with scenarios {
+  command = each("gifts 2026 -", "gifts 2026 - --correct")
+  with_families(() => {
+    harvest(2026, "Quispe,Yana,12,5,,\nHuaman,Yana,4,,,\nMamani,Puka,50,,,")
+    limit =
+      "but the most that it can give from the 2026 harvest is 12: what it counted, and was given"
+    expect refused(command, "{gift_columns}\nQuispe,Mamani,Yana,50")
+      == "Quispe's gifts of Yana come to 50, {limit}"
+    expect refused(command, "{gift_columns}\nQuispe,Mamani,Yana,8\nQuispe,Yupanqui,Yana,5")
+      == "Quispe's gifts of Yana come to 13, {limit}"
+
+    // Huaman passes on what a later row gives it, Quispe exceeds its offer, and Yupanqui has no
+    // row.
+    rows =
+      "Huaman,Mamani,Yana,7\nQuispe,Huaman,Yana,3\nQuispe,Mamani,Yana,9\nYupanqui,Mamani,Yana,50"
+    expect papa(command, "{gift_columns}\n{rows}") == "Recorded 4 gifts from the 2026 harvest."
+    expect refused(command, "{gift_columns}\nHuaman,Condori,Yana,1").starts_with(
+      "Huaman's gifts of Yana come to 8, but the most that it can give from the 2026 harvest is 7:"
+    )
+  })
+}
+
+test "a giver's joined names count together" with scenarios {
+  with_families(() => {
+    harvest(2026, "Quispe,Yana,12,,,\nQuispe,Puka,3,,,\nHuaman,Puka,0,,,\nMamani,Puka,50,,,")
+    _ = papa("join Yana Puka --by Quispe --by Mamani")
+    gifts(2026, "Quispe,Mamani,Puka,15")
+    expect refused("gifts 2026 -", "{gift_columns}\nQuispe,Condori,Yana,1").starts_with(
+      "Quispe's gifts of Yana = Puka come to 16, but the most that it can give from the 2026 harvest is 15:"
+    )
+    expect refused("gifts 2026 -", "{gift_columns}\nHuaman,Condori,Yana,1")
+      .contains("harvest is 0:")
+  })
+}
+
+test "a book with too large a gift opens, and the gift can be lowered or taken back"
+    with scenarios {
+  with_families(() => {
+    harvest(2026, "Quispe,Yana,12,5,,\nMamani,Yana,0,,,")
+    saved = read_file("potatoes.json") else panic("it was just saved")
+    gift = `{"year":2026,"giver":"Quispe","receiver":"Mamani","tubers":50}`
+    write_file("potatoes.json", saved.replace(`"gifts":[]`, "\"gifts\":[{gift}]"))
+    gifts(2026, "Quispe,Mamani,Yana,50\nMamani,Condori,Yana,45")
+
+    // Mamani is left having given more than it got, but this sheet doesn't raise its gifts.
+    row = "{gift_columns}\nQuispe,Mamani,Yana"
+    _ = papa("gifts 2026 - --correct", "{row},40")
+    expect refused("gifts 2026 - --correct", "{row},41")
+      .starts_with("Quispe's gifts of Yana come to 41")
+    _ = papa("gifts 2026 - --correct", "{row},0\nMamani,Condori,Yana,0")
+    expect read_file("potatoes.json") == saved
+  })
+}
+
 test "a sheet of gifts with a mistake is refused whole" with scenarios {
   with_families(() => {
     harvest(2021, "Quispe,Puka,40,10,,")
