@@ -158,8 +158,24 @@ pub fn Diary.note_gifts(edit self, rows: [Handover], is_correction: Bool) -> Boo
     if not after.note_gift(row, is_correction) { return false }
   }
 
+  for row in rows {
+    counted = @counted(row.giver, @names_of(row.name), row.year) else continue
+    (given, received) = after.exchanged(row.giver, @names_of(row.name), row.year)
+    (given_before, _) = @exchanged(row.giver, @names_of(row.name), row.year)
+    if given > given_before and given > counted + received { return false }
+  }
+
   @gifts = after.gifts
   true
+}
+
+// Returns what the family gave, and what it was given, from that year's harvest.
+fn Diary.exchanged(self, family: Family, names: [Name], year: Int) -> (Int, Int) {
+  gifts = @gifts_between(names, year, year + 1)
+  (
+    gifts.filter(gift => gift.giver == family).sum(gift => gift.tubers),
+    gifts.filter(gift => gift.receiver == family).sum(gift => gift.tubers),
+  )
 }
 
 fn Diary.note_gift(edit self, gift: Handover, is_correction: Bool) -> Bool {

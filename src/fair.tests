@@ -3,6 +3,7 @@ import json
 import ./book { Outcome }
 import ./diary { Answer, Count, Diary, Family, Handover, Name, Report, Season, Step }
 import ./playing { play, take_step }
+import ./recording { record_gifts }
 import ./slips { all_slips, slips_for }
 
 fn sheet_gifts(book: Book, season: Season) -> List<Handover> {
@@ -252,6 +253,13 @@ test "in two rounds, each variety gets a gift just when those who come can give 
   }
 
   expect planned.size == gifts.size
+}
+
+test "the fair's sheet is never refused" (gathering: Gathering) {
+  var (book, diary) = gathering.play()
+  season = diary.season() else return
+  sheet = fair_sheet(book, season)
+  expect record_gifts(edit book, season, sheet, false).starts_with("Recorded")
 }
 
 test "once the fair's gifts are recorded, nobody has more new varieties than it had room for" (

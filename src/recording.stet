@@ -4,6 +4,7 @@ import ./book {
   Book, Harvest, Home, Outcome, Reply, Room, Year, max_altitude, max_tubers, same_gifts,
   same_harvests, same_privacy, same_replies,
 }
+import ./means { makes_no_tubers }
 import ./refusal { refusal }
 import ./sheet { Row }
 import ./spelling { Spellings }
@@ -188,6 +189,10 @@ pub fn record_gifts(edit book: Book, year: Year, file: [u8], is_correction: Bool
   claim gifts_last(old book, book, year, is_correction)
   claim gifts_have_harvests(old book, book)
   claim gifts_have_one_name(old book, book)
+  claim if succeeds {
+    every names in name_groups(old book) { makes_no_tubers(old book, book, names, year) }
+  }
+
   claim same_privacy(old book, book) and same_harvests(old book, book)
   claim book.joins == old book.joins and book.families == old book.families
 
