@@ -87,6 +87,9 @@
 - "In order of name" goes by the characters' codes, so capitals come first and accented letters last.
 - A recorded gift may be larger than the offer, of a private variety or against a reply, since it's
   what happened. Its variety has to be in the book. A gift of 0 tubers didn't happen.
+- Only a sheet of gifts is held to what a giver had, and only for a giver whose total it raises.
+  Lowering a count or a gift to that family, or joining or splitting names, is never refused for it.
+  A row of 0 tubers is a count, and a row under one joined name is a count of the whole variety.
 - A harvest can't be recorded for a year that hasn't begun, nor a gift for a year that has no recorded
   harvest. A row of 0 tubers is allowed in any year, and a book that holds such gifts still opens.
 - Gifts from a harvest before the latest are accepted, and `gifts` says that they don't count against

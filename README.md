@@ -67,6 +67,12 @@ cell begins, since a stray quote that swallows the next rows looks just the same
 have a gift under another of the variety's names and none under the row's own, counting the sheet's
 earlier rows. The message gives the recorded name.
 
+**A family can't give more than it had.** A sheet is refused if it raises a family's total gifts of a
+variety, from one harvest, to more than it counted then plus what it was given from that harvest. The
+whole sheet counts, and joined names count together. A giver with no row for the variety that year has
+no limit. A book that already has gifts against these two rules still opens, and each can be lowered or
+taken back.
+
 A sheet with a mistake is refused whole. Rows can be added later, but changing a harvest, a gift, a
 reply, or a family's valley or altitude takes `--correct`. The exit code is 1 for a refusal, and 2 for
 a wrong command line or a file that can't be read or written.

@@ -1,21 +1,26 @@
 // A family can't give more of a variety than it had. `names` is all the names of one variety.
-import ./book { Book, Year }
+import ./book { Book, Gift, Year }
+import ./refusal { refusal }
+
+spec fn given_in(gifts: [Gift], year: Year, family: Text) -> Int {
+  gifts.sum(gift => if gift.year == year and gift.giver == family { gift.tubers } else { 0 })
+}
 
 spec fn given_by(book: Book, names: [Text], year: Year, family: Text) -> Int {
-  names
-    .flat_map(name => book.gifts_of(name))
-    .sum(gift => if gift.year == year and gift.giver == family { gift.tubers } else { 0 })
+  given_in(names.flat_map(name => book.gifts_of(name)), year, family)
 }
 
 // The family gave no more from that harvest than it counted and was given, if it has a row at all.
 spec fn is_covered(book: Book, names: [Text], year: Year, family: Text) -> Bool {
-  rows = names
-    .flat_map(name => book.harvests_of(name))
-    .filter(row => row.year == year and row.family == family)
-  received = names
-    .flat_map(name => book.gifts_of(name))
-    .sum(gift => if gift.year == year and gift.receiver == family { gift.tubers } else { 0 })
-  rows.is_empty() or given_by(book, names, year, family) <= rows.sum(row => row.tubers) + received
+  rows = names.flat_map(
+    name => book.harvests_of(name).filter(row => row.year == year and row.family == family)
+  )
+  received = names.flat_map(
+    name => book.gifts_of(name).filter(gift => gift.year == year and gift.receiver == family)
+  )
+  rows.is_empty()
+    or given_by(book, names, year, family)
+      <= rows.sum(row => row.tubers) + received.sum(gift => gift.tubers)
 }
 
 // Each family's gifts are covered, or else come to no more than they did.
@@ -24,4 +29,61 @@ pub spec fn makes_no_tubers(was: Book, now: Book, names: [Text], year: Year) -> 
     is_covered(now, names, year, family)
       or given_by(now, names, year, family) <= given_by(was, names, year, family)
   }
+}
+
+// Returns how many tubers each family has given from that harvest.
+pub fn total_gifts(book: Book, names: [Text], year: Year) -> Map<Text, Int> {
+  require names.all(name => book.names.has(name))
+  claim every family: Text {
+    (result.get(family) else 0) == given_by(book, names, year, family)
+  }
+
+  gifts = names.flat_map(name => book.names[name].gifts)
+  prove gifts == names.flat_map(name => book.gifts_of(name))
+  var given = Map<Text, Int>()
+  for at, gift in gifts {
+    invariant every family: Text {
+      (given.get(family) else 0) == given_in(gifts[..at], year, family)
+    }
+
+    if gift.year == year { given.get_or_insert(gift.giver, 0) += gift.tubers }
+  }
+
+  given
+}
+
+// Refuses a family's gifts if they come to more than they did in `earlier`, and more than it had.
+pub fn check_means(book: Book, names: [Text], year: Year, earlier: Map<Text, Int>) {
+  require names.all(name => book.names.has(name))
+  claim if succeeds {
+    every family: Text {
+      is_covered(book, names, year, family)
+        or given_by(book, names, year, family) <= max(earlier.get(family) else 0, 0)
+    }
+  }
+
+  for family, given in total_gifts(book, names, year) {
+    if given <= (earlier.get(family) else 0) { continue }
+    if most_to_give(book, names, year, family) is some(limit) and given > limit {
+      gifts = "{family}'s gifts of {names.join(" = ")} come to {given}"
+      most = "the most that it can give from the {year} harvest is {limit}"
+      fail refusal("{gifts}, but {most}: what it counted, and was given")
+    }
+  }
+}
+
+// Returns none if the family has no row that year, since nobody knows how many it had.
+fn most_to_give(book: Book, names: [Text], year: Year, family: Text) -> Int? {
+  require names.all(name => book.names.has(name))
+  claim is_covered(book, names, year, family)
+    == if result is some(limit) { given_by(book, names, year, family) <= limit } else { true }
+
+  rows = names.flat_map(
+    name => book.names[name].harvests.filter(row => row.year == year and row.family == family)
+  )
+  if rows.is_empty() { return none }
+  received = names.flat_map(
+    name => book.names[name].gifts.filter(gift => gift.year == year and gift.receiver == family)
+  )
+  rows.sum(row => Int(row.tubers)) + received.sum(gift => Int(gift.tubers))
 }

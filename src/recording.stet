@@ -4,7 +4,7 @@ import ./book {
   Book, Harvest, Home, Outcome, Reply, Room, Year, max_altitude, max_tubers, same_gifts,
   same_harvests, same_privacy, same_replies,
 }
-import ./means { makes_no_tubers }
+import ./means { check_means, makes_no_tubers, total_gifts }
 import ./refusal { refusal }
 import ./sheet { Row }
 import ./spelling { Spellings }
@@ -200,6 +200,7 @@ pub fn record_gifts(edit book: Book, year: Year, file: [u8], is_correction: Bool
   families = Spellings(book.families.keys())
   names = Spellings(book.names.keys())
   groups = name_groups(book)
+  earlier = groups.map(group => total_gifts(book, group, year))
   var seen = Set<(Text, Text, Text)>(), recorded = 0, is_misfiled = false
   sheet.each_row(file, ["from", "to", "variety", "tubers"], [], row => {
     invariant gifts_last(old book, book, year, is_correction)
@@ -235,6 +236,9 @@ pub fn record_gifts(edit book: Book, year: Year, file: [u8], is_correction: Bool
   if is_misfiled {
     fail refusal("no {year} harvest is recorded. Give the year that the tubers were harvested")
   }
+
+  // A family may pass on what a later row gives it, so this waits for the whole sheet.
+  for at, group in groups { check_means(book, group, year, earlier[at]) }
 
   summary = "Recorded {recorded.with_noun("gift", "gifts")} from the {year} harvest."
   if recorded > 0 and book.season() is some(season) and year < season {
