@@ -186,7 +186,8 @@ Only tested by examples:
 - That two runs at once, a kill, a power cut or a failing disk leave the old records or the new
   ones.
 - Size: test/large.sh runs 400 families and 3,000 names over 10 harvests, with and without replies,
-  and checks the line of growers of every variety once the gifts are made.
+  records a sheet of 23,600 gifts, and checks the line of growers of every variety once the fair's gifts
+  are made.
 
 Checked whenever the book is read: that harvests, gifts, replies and wishes for privacy name only
 members, that no harvest, gift or reply is there twice, that no offer is above its count, and that each

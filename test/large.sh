@@ -55,6 +55,17 @@ awk 'function is_home(f) { return f % 12 == 0 || f % 11 == 0 }
   { taken[$2]++ }
   END { for (f = 0; f < 400; f++) if (taken[f] != (is_home(f) ? 0 : f % 20)) exit 1 }' listed.txt
 
+# Every family gives away all that it has of every name but one, in a copy of the book.
+# That's accepted, but the same sheet with far too large a last gift isn't.
+cp potatoes.json given.json
+awk -F, 'NR == 1 { print "from,to,variety,tubers"; next }
+  $2 != "Papa 1" { print $1 ",Family " (substr($1, 8) + 12) % 396 "," $2 "," $3 }' harvest.csv > all.csv
+sed '$s/[0-9]*$/999/' all.csv > mistyped.csv
+if "$PROGRAM" --book given.json gifts 2024 mistyped.csv 2> refusal.txt; then exit 1; fi
+grep -q "Family 399's gifts of Papa [0-9]* come to 999" refusal.txt
+cmp potatoes.json given.json
+"$PROGRAM" --book given.json gifts 2024 all.csv | grep -qF 'Recorded 23,600 gifts'
+
 # Once the full fair's gifts are made, no variety is left in one valley, and nobody is asked again.
 "$PROGRAM" fair --csv > gifts.csv
 "$PROGRAM" gifts 2024 gifts.csv | grep -qF 'Recorded 5,952 gifts'
