@@ -1,10 +1,10 @@
 # Notes
 
 ## Open question
-- Should a family that keeps a variety private be among its growers in the fair's list? The ticket
-  that added growers counts every family with tubers, and doesn't mention privacy. But everyone sees
-  the list, and it says whom to ask for seed, which is against rule 2. So such a family is neither
-  named nor counted in "and 2 more". `variety` still shows it to the secretary.
+- Might a family count two joined names in one row for a year, and list them apart again later? If it
+  has 50 Yana and 50 Puka, then 100 Yana, and then 50 and 50, its Puka of the middle year is unknown, and
+  its Yana has fallen by 50. The records can't tell that from a real fall, and a needless gift does less
+  harm than a hidden fall, so it counts as one. A row of 0 Puka for the middle year puts it right.
 
 ## Rules that must always hold
 1. No family is asked for more tubers than it offered, counting what it has already given.
@@ -41,6 +41,8 @@
   unless it has ever listed two of them in one harvest. Then a name that it leaves out is unknown,
   and is neither a fall nor a loss, until it reports under that name again. Nor is it a gain when it
   comes back: since a year that left it out, only the family's other names are compared.
+- A join lasts even if the rows of the families that confirmed it are forgotten.
+- `harvest --correct` replaces only the row under the same name. One under a joined name stays beside it.
 - A gift is listed under the name that the family offered it under. The limits on a gift hold for that
   name alone, and for all the joined names together.
 - "Near the giver's altitude" means its plot: the altitude of its row in the latest harvest, under the
@@ -57,7 +59,8 @@
 - Private means both "don't ask" and "don't tell". The fair's list and the slips don't show a family's
   private variety, or its tips and results for it. The secretary's own reports do.
 - `papa private`, and `private` in a sheet, cover all the names that the variety has then, even after
-  a split. A name that's joined to it later is private for as long as it's joined.
+  a split. A name that's joined to it later is private for as long as it's joined, and `split` doesn't
+  say when that frees an offer.
 - `share` ends privacy only under the name that was typed. A joined variety stays private while the
   family keeps any of its names private, and `share` lists those, in the title's order.
 - Recording a sheet that says `private` undoes a `share`, however old its harvest.
@@ -87,11 +90,13 @@
 - "In order of name" goes by the characters' codes, so capitals come first and accented letters last.
 - A recorded gift may be larger than the offer, of a private variety or against a reply, since it's
   what happened. Its variety has to be in the book. A gift of 0 tubers didn't happen.
+- A row that repeats a recorded gift changes nothing, though `gifts` counts it as recorded.
 - Only a sheet of gifts is held to what a giver had, and only for a giver whose total it raises.
   Lowering a count or a gift to that family, or joining or splitting names, is never refused for it.
   A row of 0 tubers is a count, and a row under one joined name is a count of the whole variety.
 - A harvest can't be recorded for a year that hasn't begun, nor a gift for a year that has no recorded
   harvest. A row of 0 tubers is allowed in any year, and a book that holds such gifts still opens.
+- A harvest in the wrong year can only be taken back one row at a time.
 - Gifts from a harvest before the latest are accepted, and `gifts` says that they don't count against
   the latest offers.
 - A harvest keeps the altitude that it was recorded with, even if the family moves or the row is

@@ -83,7 +83,8 @@ Reports are about the latest harvest. A variety is **lost** when every family th
 reported none, and **unknown** when nobody has counted any but somebody may have it. A family that
 keeps it private, and has never had a row under any of its names, may have it. It's **at risk** if it's
 known in only one valley, if under 30 tubers are known, or if it's dwindling, which means that a third
-of its tubers have gone since one of the three years before.
+of its tubers have gone since one of the three years before. Passing seed on, however often, neither
+makes a fall nor hides one.
 
 A variety at risk gets up to two gifts a season, of at most 10 tubers each, from whoever has the most
 to spare. They go to families that reported and don't have it: first to a valley that lacks it, then
@@ -118,7 +119,11 @@ Proved, for any records:
   half of what it counted. That holds for joined names together, and for the one name that a gift is
   listed under.
 - **Each variety once.** Every name is in exactly one variety. Each variety that's found at risk is
-  planned exactly once, and no other is. Finding the risks is only tested.
+  planned exactly once, and no other is. Apart from the next rule, finding the risks is only tested.
+- **Falls.** A variety that somebody has tubers of is found dwindling if its total has fallen by a third
+  since one of the three years before, whatever gifts were made. That's for two harvests at which every
+  family that may have had it counted it, under each name if it keeps them apart. The size of a fall, a
+  fall with silent growers, and that nothing else is called dwindling, are only tested.
 - **Who's coming.** No gift is planned from or to a family that replied `no` for the latest harvest.
   A family is down for gifts only if they all fit in its room, beside the new varieties that it has been
   given since that harvest. That room is used when it can be, and in two rounds, is only tested.
@@ -144,14 +149,18 @@ Proved, for any records:
   and its replies, and `join` and `split` touch only the join of their two names.
 - **Gifts have a harvest.** A sheet adds a gift, or changes its size, only in a year for which some
   family has reported a harvest.
+- **A gift has one name.** A sheet never adds a gift beside one with the same year, giver and receiver
+  under a joined name. That a row of 0 under the other name is refused is only tested.
+- **No tubers out of nothing.** An accepted sheet doesn't raise a family's gifts of a variety from that
+  harvest above what it counted and was given, under all the names, if it has a row for that year.
 - **Joins.** Only `join` records one, and only when two different families confirm it: one that
   has grown the first name, in any year, and one that has grown the second. Two names count as one
   variety just when a chain of recorded joins links them.
 - **Losses.** A variety is found lost just when every family that counted, gave or received it has
-  reported none in a later year. So it isn't lost while a family that had it stays silent. But with
-  joined names, a family's 0 under one name counts for them all, even if it was recorded before the
-  join. The exception is a family that has listed two of them in one harvest, which has to report none
-  under each name that it had.
+  reported none in a later year, and every family that keeps it private has had a row for it. So it
+  isn't lost while such a family stays silent. But with joined names, a family's 0 under one name counts
+  for them all, even if it was recorded before the join. The exception is a family that has listed two
+  of them in one harvest, which has to report none under each name that it had.
 
 The proofs are about the book in memory and the plans that are made from it. They stop short of
 reading a sheet, matching a spelling, the file and the printed text. They also don't say that a good
@@ -164,7 +173,10 @@ writes:
   the rows in the sheet, that a harvest keeps its altitude and its tip, that `harvest` tells of
   ignored offers, that `share` lists the names that are left, and that good commands are accepted.
 - The figures and risks in `status`, and that the book reads back as it was written. Other generated
-  records check that neither gifts nor missing rows make a steady variety dwindle.
+  records check that neither gifts nor missing rows make a steady variety dwindle, that a fall is that of
+  the plain totals when everyone counts and each new grower was given its seed, that gifts don't change
+  it when some were silent, and that a name left out of an earlier year counts as a silent family does.
+- That a sheet of several gifts is refused just when the rules above say so, and the fair's never is.
 - That the fair's sheet keeps the rules above, that the printed list and the slips have the same gifts
   and the right names, tips and results, that in each round a gift is suggested when one is possible,
   that the list names just the seed that only absent families can spare, and that it has the right
@@ -176,12 +188,12 @@ writes:
 Only tested, by other generated inputs:
 - That each line of a sheet is read as one row, and that a line break in any cell, or a quote that's
   left open, is refused at its own row.
-- That a gift goes to the 200 m band of altitude nearest the giver's plot, when nothing else decides.
+- That a gift's receiver is chosen by its valley, the results in its band and the distance from the
+  giver's plot, as above.
 
 Only tested by examples:
 - Other spellings, malformed sheets, the command line, the `variety` report, the notice about gifts
-  from an earlier harvest, the line of families with no reply yet, and choosing a receiver by past
-  results.
+  from an earlier harvest, the line of families with no reply yet, and the words of a refusal.
 - That a refused sheet leaves the file as it was.
 - That two runs at once, a kill, a power cut or a failing disk leave the old records or the new
   ones.

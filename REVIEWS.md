@@ -1,5 +1,8 @@
 # Reviews
 
+The four bugs below have since been fixed, and a gift of more than the giver had (question 1) is now
+refused. The owner has settled the other questions as the program has them.
+
 ## 2027-01-09, at 3dfad35
 
 Tried on the built program:
