@@ -1,6 +1,6 @@
 // The commands that take back a mistake, such as a misspelled name.
 import ./book { Book, Year, same_gifts, same_harvests, same_privacy, same_replies, without_row }
-import ./recording { known_name, member_named }
+import ./lookup { known_name, member_named }
 import ./refusal { refusal }
 
 pub fn forget_harvest(edit book: Book, year: Year, family_typed: Str, name_typed: Str) -> Text {

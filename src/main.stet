@@ -6,6 +6,7 @@ import ./book { Book, Year }
 import ./fair
 import ./forgetting
 import ./history { history }
+import ./lookup { known_name, member_named }
 import ./naming
 import ./privacy
 import ./recording
@@ -151,7 +152,7 @@ fn run(options: Options) -> Text {
     }
     :variety(name) => {
       book = storage.load(path)
-      history(book, variety_named(book, recording.known_name(book, name)), season(book))
+      history(book, variety_named(book, known_name(book, name)), season(book))
     }
     :fair(printing) => {
       book = storage.load(path)
@@ -165,7 +166,7 @@ fn run(options: Options) -> Text {
       book = storage.load(path)
       year = season(book)
       typed = family else return all_slips(book, year)
-      slips_for(book, year, [recording.member_named(book, typed)])
+      slips_for(book, year, [member_named(book, typed)])
     }
     :join(name, other, confirmation) => {
       storage.change(path, (edit book) => naming.join(edit book, name, other, confirmation.growers))

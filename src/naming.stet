@@ -1,6 +1,6 @@
 // The commands that join two local names, and take them apart again.
 import ./book { Book, Join, same_gifts, same_harvests, same_privacy, same_replies }
-import ./recording { known_name, member_named }
+import ./lookup { known_name, member_named }
 import ./refusal { refusal }
 import ./variety { variety_named }
 

@@ -1,7 +1,7 @@
 // The commands by which a family keeps a variety private, and shares it again. A join may be a
 // mistake, so `private` covers all of the variety's names, and `share` only the one that's typed.
 import ./book { Book, same_gifts, same_harvests, same_replies }
-import ./recording { known_name, member_named }
+import ./lookup { known_name, member_named }
 import ./variety { linked, variety_named }
 
 pub fn keep_private(edit book: Book, family_typed: Str, name_typed: Str) -> Text {

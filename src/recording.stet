@@ -4,6 +4,7 @@ import ./book {
   Book, Harvest, Home, Outcome, Reply, Room, Year, max_altitude, max_tubers, same_gifts,
   same_harvests, same_privacy, same_replies,
 }
+import ./lookup { find_member, find_name }
 import ./means { check_means, makes_no_tubers, total_gifts }
 import ./refusal { refusal }
 import ./sheet { Row }
@@ -88,7 +89,7 @@ pub fn record_harvest(edit book: Book, year: Year, file: [u8], is_correction: Bo
   sheet.each_row(file, required, ["altitude", "tip"], row => {
     invariant harvests_last(old book, book, year, is_correction)
 
-    family = member(families, row.name("family"))
+    family = find_member(families, row.name("family"))
     name = names.adopt(row.name("variety"))
     if not seen.add((family, name)) { fail refusal("{family}'s {name} is listed twice") }
 
@@ -213,8 +214,8 @@ pub fn record_gifts(edit book: Book, year: Year, file: [u8], is_correction: Bool
       return
     }
 
-    giver = member(families, row.name("from"))
-    receiver = member(families, row.name("to"))
+    giver = find_member(families, row.name("from"))
+    receiver = find_member(families, row.name("to"))
     name = find_name(names, row.name("variety"))
     tubers = row.number("tubers", max_tubers)
     if giver == receiver { fail refusal("{giver} can't give to itself") }
@@ -300,7 +301,7 @@ pub fn record_replies(edit book: Book, year: Int, file: [u8], is_correction: Boo
   sheet.each_row(file, ["family", "coming", "room"], [], row => {
     invariant replies_last(old book, book, year, is_correction)
 
-    family = member(families, row.name("family"))
+    family = find_member(families, row.name("family"))
     if not seen.add(family) { fail refusal("{family} is listed twice") }
     reply = Reply { is_coming: read_coming(row.text("coming")), room: read_room(row.text("room")) }
     if not is_correction and book.reply(family, season) is some(was) and was != reply {
@@ -328,20 +329,6 @@ fn read_room(cell: Str) -> Room? {
   if cell.is_empty() { return none }
   if cell.to_int() is some(room) and room >= 0 { return room }
   fail refusal("room must be blank or a whole number from 0, not \"{cell}\"")
-}
-
-pub fn known_name(book: Book, typed: Str) -> Text { find_name(Spellings(book.names.keys()), typed) }
-
-fn find_name(names: Spellings, typed: Str) -> Text {
-  names.find(typed) else fail refusal("no variety is called \"{typed}\"")
-}
-
-pub fn member_named(book: Book, typed: Str) -> Text {
-  member(Spellings(book.families.keys()), typed)
-}
-
-fn member(families: Spellings, typed: Str) -> Text {
-  families.find(typed) else fail refusal("no family is called \"{typed}\"")
 }
 
 // A misspelled name would count as a variety of its own, so the secretary gets to look them over.
