@@ -2,8 +2,8 @@
 import json
 import ./book { Outcome }
 import ./diary { Answer, Count, Diary, Family, Handover, Name, Report, Season, Step }
+import ./gift_sheet { record_gifts }
 import ./playing { play, take_step }
-import ./recording { record_gifts }
 import ./slips { all_slips, slips_for }
 
 fn sheet_gifts(book: Book, season: Season) -> List<Handover> {

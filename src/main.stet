@@ -4,13 +4,16 @@ import system
 import time
 import ./book { Book, Year }
 import ./fair
+import ./family_sheet { record_families }
 import ./forgetting
+import ./gift_sheet { record_gifts }
+import ./harvest_sheet { record_harvest }
 import ./history { history }
 import ./lookup { known_name, member_named }
 import ./naming
 import ./privacy
-import ./recording
 import ./refusal { Refusal, refusal }
+import ./reply_sheet { record_replies }
 import ./slips { all_slips, slips_for }
 import ./status { status }
 import ./storage
@@ -91,26 +94,26 @@ fn run(options: Options) -> Text {
   }
 
   // Only --correct lets a sheet replace what's recorded.
-  claim before recording.record_families(_, _, is_correction) {
+  claim before record_families(_, _, is_correction) {
     options.command is :families(_, how) and is_correction == how.correct
   }
 
-  claim before recording.record_harvest(_, year, _, is_correction) {
+  claim before record_harvest(_, year, _, is_correction) {
     options.command is :harvest(given, _, how) and year == given and is_correction == how.correct
   }
 
-  claim before recording.record_gifts(_, year, _, is_correction) {
+  claim before record_gifts(_, year, _, is_correction) {
     options.command is :gifts(given, _, how) and year == given and is_correction == how.correct
   }
 
-  claim before recording.record_replies(_, year, _, is_correction) {
+  claim before record_replies(_, year, _, is_correction) {
     options.command is :replies(given, _, how) and year == given and is_correction == how.correct
   }
 
-  claim never uses Book.set_home except [recording.record_families]
-  claim never uses Book.set_harvest except [recording.record_harvest]
-  claim never uses Book.set_gift except [recording.record_gifts]
-  claim never uses Book.set_reply except [recording.record_replies]
+  claim never uses Book.set_home except [record_families]
+  claim never uses Book.set_harvest except [record_harvest]
+  claim never uses Book.set_gift except [record_gifts]
+  claim never uses Book.set_reply except [record_replies]
 
   // The fair is planned for the latest harvest, and not from an older one's offers.
   claim before fair.plan_fair(book, year) { book.season() == year }
@@ -122,29 +125,20 @@ fn run(options: Options) -> Text {
   match options.command {
     :families(sheet, how) => {
       file = read_sheet(sheet)
-      storage.change(path, (edit book) => recording.record_families(edit book, file, how.correct))
+      storage.change(path, (edit book) => record_families(edit book, file, how.correct))
     }
     :harvest(year, sheet, how) => {
       check_has_begun(year)
       file = read_sheet(sheet)
-      storage.change(
-        path,
-        (edit book) => recording.record_harvest(edit book, year, file, how.correct),
-      )
+      storage.change(path, (edit book) => record_harvest(edit book, year, file, how.correct))
     }
     :gifts(year, sheet, how) => {
       file = read_sheet(sheet)
-      storage.change(
-        path,
-        (edit book) => recording.record_gifts(edit book, year, file, how.correct),
-      )
+      storage.change(path, (edit book) => record_gifts(edit book, year, file, how.correct))
     }
     :replies(year, sheet, how) => {
       file = read_sheet(sheet)
-      storage.change(
-        path,
-        (edit book) => recording.record_replies(edit book, year, file, how.correct),
-      )
+      storage.change(path, (edit book) => record_replies(edit book, year, file, how.correct))
     }
     :status(listing) => {
       book = storage.load(path)

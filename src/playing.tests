@@ -2,10 +2,13 @@
 import json
 import ./book { Book, Gift, Harvest, Home, Join, Reply }
 import ./diary { Answer, Diary, Family, Handover, Name, Report, Season, Step }
+import ./family_sheet { record_families }
 import ./forgetting
+import ./gift_sheet { record_gifts }
+import ./harvest_sheet { record_harvest }
 import ./naming
 import ./privacy
-import ./recording
+import ./reply_sheet { record_replies }
 
 // Starts with every family and name recorded, and with 2022 as the season.
 const opening: List<Step> = [
@@ -45,7 +48,7 @@ fn carry_out(edit book: Book, step: Step, members: [Family]) -> Text {
     :report_private(row) => report(edit book, Report { ..row, offered: 0 }, "private", true)
     :report_briefly(row, is_correction) => {
       sheet = "family,variety,tubers,offered,fared\n{required_cells(row, "{row.offered}")}"
-      recording.record_harvest(edit book, row.year, sheet, is_correction)
+      record_harvest(edit book, row.year, sheet, is_correction)
     }
     :run_out(year, family, name) => report(edit book, Report { year, family, name }, "", true)
     :give(gift, is_correction) => give(edit book, gift.year, [gift], is_correction)
@@ -58,7 +61,7 @@ fn carry_out(edit book: Book, step: Step, members: [Family]) -> Text {
     :share(family, name) => privacy.share(edit book, family.text, name.name)
     :move(family, place, is_correction) => {
       cells = "{family.text},{place.valley},{place.altitude}"
-      recording.record_families(edit book, "family,valley,altitude\n{cells}", is_correction)
+      record_families(edit book, "family,valley,altitude\n{cells}", is_correction)
     }
     :forget_row(year, family, name) => {
       forgetting.forget_harvest(edit book, year, family.text, name.name)
@@ -77,17 +80,12 @@ fn report(edit book: Book, row: Report, offer: Str, is_correction: Bool) -> Text
     family,variety,tubers,offered,fared,tip,altitude
     {required_cells(row, offer)},{row.tip?.name else ""},{altitude}
     """
-  recording.record_harvest(edit book, row.year, sheet, is_correction)
+  record_harvest(edit book, row.year, sheet, is_correction)
 }
 
 fn give(edit book: Book, year: Season, gifts: [Handover], is_correction: Bool) -> Text {
   rows = gifts.map(gift => "{gift.giver.text},{gift.receiver.text},{gift.name.name},{gift.tubers}")
-  recording.record_gifts(
-    edit book,
-    year,
-    "from,to,variety,tubers\n{rows.join("\n")}",
-    is_correction,
-  )
+  record_gifts(edit book, year, "from,to,variety,tubers\n{rows.join("\n")}", is_correction)
 }
 
 fn reply(
@@ -99,7 +97,7 @@ fn reply(
 ) -> Text {
   coming = if answer.is_coming { "yes" } else { "no" }
   cells = "{family.text},{coming},{answer.room.map(room => "{room}") else ""}"
-  recording.record_replies(edit book, year, "family,coming,room\n{cells}", is_correction)
+  record_replies(edit book, year, "family,coming,room\n{cells}", is_correction)
 }
 
 fn expect_same_records(book: Book, diary: Diary) {

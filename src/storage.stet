@@ -7,6 +7,7 @@ import ./refusal { Refusal, refusal }
 pub fn load(path: Path) -> Book { decode(io.read(path)) }
 
 // Saves all of a change or none of it, while other runs wait, and returns the change's message.
+// A change that's refused may have edited the book in part, so that book is thrown away.
 pub fn change(path: Path, apply: readonly fn(edit Book) -> Text fails Refusal) -> Text {
   var message = ""
   io.update(path, saved => {
