@@ -1,11 +1,14 @@
 // Copies a sheet of gifts into the book.
-import ./book { Book, Year, max_tubers, same_harvests, same_privacy, same_replies }
+import ./book { Book, Tubers, Year, max_tubers, same_harvests, same_privacy, same_replies }
+import ./gift_rules {
+  check_means, check_one_name, check_year, gifts_have_harvests, gifts_have_one_name,
+  makes_no_tubers, total_gifts,
+}
 import ./lookup { find_member, find_name }
-import ./means { check_means, makes_no_tubers, total_gifts }
 import ./refusal { refusal }
-import ./sheet
+import ./sheet { Row }
 import ./spelling { Spellings }
-import ./variety { are_name_groups, linked, name_groups }
+import ./variety { name_groups }
 
 // Other years are as they were. In this one, only a correction changes a gift or takes it back.
 spec fn gifts_last(was: Book, now: Book, year: Year, is_correction: Bool) -> Bool {
@@ -13,26 +16,6 @@ spec fn gifts_last(was: Book, now: Book, year: Year, is_correction: Bool) -> Boo
     before = was.gift_of(name, when, giver, receiver)
     after = now.gift_of(name, when, giver, receiver)
     after == before or (when == year and (before is none or is_correction))
-  }
-}
-
-// Any gift that's new or changed is from a harvest that some family reported.
-spec fn gifts_have_harvests(was: Book, now: Book) -> Bool {
-  every name: Text, when: Year, giver: Text, receiver: Text {
-    after = now.gift_of(name, when, giver, receiver)
-    after is none or after == was.gift_of(name, when, giver, receiver) or was.has_harvest(when)
-  }
-}
-
-// A gift that's new has no twin, with the same year and families, under a name that's joined to
-// its.
-spec fn gifts_have_one_name(was: Book, now: Book) -> Bool {
-  every name: Text, other: Text, when: Year, giver: Text, receiver: Text {
-    is_new = was.gift_of(name, when, giver, receiver) is none
-      and now.gift_of(name, when, giver, receiver) is not none
-    if is_new and other != name and linked(was.joins, name, other) {
-      now.gift_of(other, when, giver, receiver) is none
-    }
   }
 }
 
@@ -55,72 +38,60 @@ pub fn record_gifts(edit book: Book, year: Year, file: [u8], is_correction: Bool
   names = Spellings(book.names.keys())
   groups = name_groups(book)
   earlier = groups.map(group => total_gifts(book, group, year))
-  var seen = Set<(Text, Text, Text)>(), recorded = 0, is_misfiled = false
+  var seen = Set<(Text, Text, Text)>(), gift_count = 0
   sheet.each_row(file, ["from", "to", "variety", "tubers"], [], row => {
     invariant gifts_last(old book, book, year, is_correction)
     invariant gifts_have_harvests(old book, book)
     invariant gifts_have_one_name(old book, book)
 
-    // That's a mistake in the year and not in this row, so it's refused below.
-    if not has_harvest and row.number("tubers", max_tubers) > 0 {
-      is_misfiled = true
-      return
+    // A gift in a year with no harvest is only counted, since the mistake isn't in its row.
+    if has_harvest or read_tubers(row) == 0 {
+      gift = read_gift(row, families, names)
+      GiftRow { giver, receiver, name, tubers } = gift
+      if not seen.add((giver, receiver, name)) { fail refusal("{gift.label()} is listed twice") }
+      check_one_name(book, groups, name, year, giver, receiver)
+      if not is_correction { check_unchanged(book, year, gift) }
+      book.set_gift(name, year, giver, receiver, tubers)
     }
 
-    giver = find_member(families, row.name("from"))
-    receiver = find_member(families, row.name("to"))
-    name = find_name(names, row.name("variety"))
-    tubers = row.number("tubers", max_tubers)
-    if giver == receiver { fail refusal("{giver} can't give to itself") }
-    gift = "{giver}'s gift of {name} to {receiver}"
-    if not seen.add((giver, receiver, name)) { fail refusal("{gift} is listed twice") }
-    was = book.gift(name, year, giver, receiver)?.tubers
-    if was is none and name_of_gift(book, groups, name, year, giver, receiver) is some(other) {
-      fail refusal("{gift} is recorded under {other}, so use that name")
-    }
-
-    if not is_correction and was is some(before) and before != tubers {
-      fail refusal("{gift} is already recorded as {before}. To change it, add --correct")
-    }
-
-    book.set_gift(name, year, giver, receiver, tubers)
-    if tubers > 0 { recorded += 1 }
+    if read_tubers(row) > 0 { gift_count += 1 }
   })
 
-  if is_misfiled {
-    fail refusal("no {year} harvest is recorded. Give the year that the tubers were harvested")
-  }
+  check_year(year, has_harvest, gift_count)
 
   // A family may pass on what a later row gives it, so this waits for the whole sheet.
-  for at, group in groups { check_means(book, group, year, earlier[at]) }
+  for at, group in groups {
+    invariant every done in 0..at { makes_no_tubers(old book, book, groups[done], year) }
 
-  summary = "Recorded {recorded.with_noun("gift", "gifts")} from the {year} harvest."
-  if recorded > 0 and book.season() is some(season) and year < season {
+    check_means(book, group, year, earlier[at])
+  }
+
+  summary = "Recorded {gift_count.with_noun("gift", "gifts")} from the {year} harvest."
+  if gift_count > 0 and book.season() is some(season) and year < season {
     "{summary}\nThe latest harvest is {season}, so these don't count against its offers."
   } else {
     summary
   }
 }
 
-// Returns the name that this gift is recorded under, among all the names of its variety.
-fn name_of_gift(
-  book: Book,
-  groups: [List<Text>],
-  name: Text,
-  year: Year,
-  giver: Text,
-  receiver: Text,
-) -> Text? {
-  require book.names.has(name)
-  proved require are_name_groups(groups, book)
-  claim if result is none {
-    every other: Text {
-      if linked(book.joins, name, other) or linked(book.joins, other, name) {
-        book.gift_of(other, year, giver, receiver) is none
-      }
-    }
-  }
+data GiftRow { giver: Text, receiver: Text, name: Text, tubers: Tubers }
 
-  names = groups.first_where(group => group.has(name)) else panic("every name is in a variety")
-  copy names.first_where(each => book.gift(each, year, giver, receiver) is not none)
+fn GiftRow.label(self) -> Text { "{@giver}'s gift of {@name} to {@receiver}" }
+
+fn read_gift(row: Row, families: Spellings, names: Spellings) -> GiftRow {
+  giver = find_member(families, row.name("from"))
+  receiver = find_member(families, row.name("to"))
+  name = find_name(names, row.name("variety"))
+  tubers = read_tubers(row)
+  if giver == receiver { fail refusal("{giver} can't give to itself") }
+  GiftRow { giver, receiver, name, tubers }
+}
+
+fn read_tubers(row: Row) -> Tubers { row.number("tubers", max_tubers) }
+
+fn check_unchanged(book: Book, year: Year, gift: GiftRow) {
+  was = book.gift(gift.name, year, gift.giver, gift.receiver)?.tubers else return
+  if was != gift.tubers {
+    fail refusal("{gift.label()} is already recorded as {was}. To change it, add --correct")
+  }
 }

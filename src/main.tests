@@ -512,6 +512,20 @@ test "a gift needs a harvest in its year, but a row of 0 doesn't" with scenarios
   })
 }
 
+test "in a year with no harvest, only a row of 0 or a bad count is refused by its row"
+    with scenarios {
+  with_families(() => {
+    harvest(2026, "Quispe,Puka,40,10,,")
+    start = "{gift_columns}\nApaza,Mamani,Puca,5\n"
+    expect refused("gifts 2025 -", start) == no_harvest(2025)
+    expect refused("gifts 2025 -", "{start}Apaza,Mamani,Puka,0")
+      == `row 3: no family is called "Apaza"`
+    expect refused("gifts 2025 -", "{start}Apaza,Mamani,Puka,x").starts_with("row 3: tubers must")
+    expect refused("gifts 2026 -", "{gift_columns}\nApaza,Mamani,Puka,x")
+      == `row 2: no family is called "Apaza"`
+  })
+}
+
 test "a book with misfiled gifts opens, and they can be taken back" with scenarios {
   with_families(() => {
     harvest(2026, "Quispe,Puka,40,10,,")

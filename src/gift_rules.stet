@@ -1,6 +1,66 @@
-// A family can't give more of a variety than it had. `names` is all the names of one variety.
+// The three rules that a sheet of gifts has to keep. Each one's spec comes just before its check.
 import ./book { Book, Gift, Year }
 import ./refusal { refusal }
+import ./variety { are_name_groups, linked }
+
+// Rule 1: a gift comes from a recorded harvest.
+
+// Any gift that's new or changed is from a harvest that some family reported.
+pub spec fn gifts_have_harvests(was: Book, now: Book) -> Bool {
+  every name: Text, when: Year, giver: Text, receiver: Text {
+    after = now.gift_of(name, when, giver, receiver)
+    after is none or after == was.gift_of(name, when, giver, receiver) or was.has_harvest(when)
+  }
+}
+
+// `gift_count` leaves out the rows of 0, so that a misfiled gift can be taken back.
+pub fn check_year(year: Year, has_harvest: Bool, gift_count: Int) {
+  if gift_count > 0 and not has_harvest {
+    fail refusal("no {year} harvest is recorded. Give the year that the tubers were harvested")
+  }
+}
+
+// Rule 2: a gift has one name.
+
+// A new gift has no twin, with the same year and families, under a name that's joined to its own.
+pub spec fn gifts_have_one_name(was: Book, now: Book) -> Bool {
+  every name: Text, other: Text, when: Year, giver: Text, receiver: Text {
+    is_new = was.gift_of(name, when, giver, receiver) is none
+      and now.gift_of(name, when, giver, receiver) is not none
+    if is_new and other != name and linked(was.joins, name, other) {
+      now.gift_of(other, when, giver, receiver) is none
+    }
+  }
+}
+
+// Refuses a gift that's recorded under another of the variety's names, and not under this one.
+pub fn check_one_name(
+  book: Book,
+  groups: [List<Text>],
+  name: Text,
+  year: Year,
+  giver: Text,
+  receiver: Text,
+) {
+  require book.names.has(name)
+  proved require are_name_groups(groups, book)
+  claim if succeeds and book.gift_of(name, year, giver, receiver) is none {
+    every other: Text {
+      if linked(book.joins, name, other) or linked(book.joins, other, name) {
+        book.gift_of(other, year, giver, receiver) is none
+      }
+    }
+  }
+
+  names = groups.first_where(group => group.has(name)) else panic("every name is in a variety")
+  recorded_under = names.filter(each => book.gift(each, year, giver, receiver) is not none)
+  if recorded_under.first() is some(other) and not recorded_under.has(name) {
+    gift = "{giver}'s gift of {name} to {receiver}"
+    fail refusal("{gift} is recorded under {other}, so use that name")
+  }
+}
+
+// Rule 3: a family can't give more than it had. `names` is all the names of one variety.
 
 spec fn given_in(gifts: [Gift], year: Year, family: Text) -> Int {
   gifts.sum(gift => if gift.year == year and gift.giver == family { gift.tubers } else { 0 })
