@@ -8,7 +8,8 @@ import ./planning {
   Fair, Suggestion, absent_givers, asked_of, gifts_per_season, next_gift, open_harvests,
   respects_each_name, respects_givers,
 }
-import ./survey { Risk, Survey, is_stock_of, survey, tubers_now }
+import ./stock { is_stock_of, tubers_now }
+import ./survey { Risk, Survey, survey }
 import ./variety { Variety, is_whole, names_linked_to, varieties }
 
 const tips_shown = 3

@@ -1,4 +1,5 @@
-import ./book { Gift }
+// The stock, the possible growers and the falls are all tested here, through `survey`.
+import ./book { Gift, Harvest, Records }
 import ./diary { Count, Family, Season }
 import ./samples { gave, grew, homes, puka }
 
