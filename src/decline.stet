@@ -38,7 +38,7 @@ pub fn find_decline(variety: Variety, season: Year) -> Decline? {
   }
 
   records = variety.records
-  left = records.harvests.sum(row => if row.year == season { Int(row.tubers) } else { 0 })
+  remaining = records.harvests.sum(row => if row.year == season { Int(row.tubers) } else { 0 })
   unknown_now = uncounted(records, season)
   for since in reverse season - years_compared..season {
     invariant every done in since..season { not has_lost_a_third(variety, done, season) }
@@ -50,7 +50,7 @@ pub fn find_decline(variety: Variety, season: Year) -> Decline? {
     var falls = find_falls(records, compared, since, season)
     discount_left_out(edit falls, variety, since, season)
     fewer = falls.values().sum()
-    if fewer > 0 and fewer * 3 >= left + fewer { return Decline { since, fewer } }
+    if fewer > 0 and fewer * 3 >= remaining + fewer { return Decline { since, fewer } }
   }
 
   none
@@ -140,39 +140,56 @@ proof fn falls_cover_totals(records: Records, families: Set<Text>, since: Int, s
   }
 }
 
-// Takes out of each family's fall the names that it keeps apart, and left out in either year.
+// A family that keeps the variety's names apart may leave one out of a harvest. This corrects its
+// fall for that, in one way if the name was left out in `since`, and in another if it is now.
 fn discount_left_out(edit falls: Map<Text, Int>, variety: Variety, since: Int, season: Year) {
   claim if all_counted(variety, since) and all_counted(variety, season) {
     identical(falls, old falls)
   }
 
   if variety.by_name.size == 1 { return }  // Nobody can keep one name apart.
-  var left_out = Map<Text, Int>()
+  left_out = find_left_out(variety, falls, since, season)
+
+  // A name that was left out earlier has no count to compare with, so it's neither fall nor gain.
+  for family, fall in left_out.earlier { falls[family] -= fall }
+
+  // A name that's left out now is no fall. But its tubers may have been counted under another name,
+  // so they can only cancel the family's fall, and never turn it into a gain.
+  for family, fall in left_out.now { falls[family] -= min(fall, max(falls[family], 0)) }
+}
+
+// The part of each family's fall that comes from names that it left out. A name that was left out
+// of both harvests is under `now` if it seems to have fallen, and otherwise under `earlier`.
+data LeftOut {
+  earlier: Map<Text, Int> = Map(),  // Negative if those names seem to have gained.
+  now: Map<Text, Int> = Map(),      // Only from names that seem to have fallen.
+}
+
+// Looks only at the families in `falls`, and of those only at the ones that keep names apart.
+fn find_left_out(variety: Variety, falls: Map<Text, Int>, since: Int, season: Year) -> LeftOut {
+  claim if all_counted(variety, since) and all_counted(variety, season) {
+    result.earlier.is_empty() and result.now.is_empty()
+  }
+
+  var left_out = LeftOut {}
   for _, own in variety.by_name {
     invariant if all_counted(variety, since) and all_counted(variety, season) {
-      left_out.is_empty() and identical(falls, old falls)
+      left_out.earlier.is_empty() and left_out.now.is_empty()
     }
 
-    unknown_then = uncounted(own, since)
+    unknown_earlier = uncounted(own, since)
     unknown_now = uncounted(own, season)
-    silent = unknown_then.union(unknown_now)
+    silent = unknown_earlier.union(unknown_now)
       .filter(family => falls.has(family) and keeps_apart(variety.records, family))
     if silent.is_empty() { continue }
     for family, fall in find_falls(own, silent, since, season) {
       if fall > 0 and unknown_now.has(family) {
-        left_out.get_or_insert(family, 0) += fall
-      } else if unknown_then.has(family) {
-        falls[family] -= fall
+        left_out.now.get_or_insert(family, 0) += fall
+      } else if unknown_earlier.has(family) {
+        left_out.earlier.get_or_insert(family, 0) += fall
       }
     }
   }
 
-  // Tubers that are left out now may have been counted under the other name, so they're no gain.
-  for family, tubers in left_out {
-    invariant if all_counted(variety, since) and all_counted(variety, season) {
-      identical(falls, old falls)
-    }
-
-    falls[family] -= min(tubers, max(falls[family], 0))
-  }
+  left_out
 }

@@ -310,7 +310,7 @@ pub fn Diary.valleys(self, name: Name) -> Set<Text> {
 pub fn Diary.fall(self, name: Name) -> (Int, Int)? {
   season = try @season()
   names = @names_of(name)
-  left = Family.all.sum(family => @counted(family, names, season) else 0)
+  remaining = Family.all.sum(family => @counted(family, names, season) else 0)
   for since in reverse 2020..season {
     var fewer = 0
     for family in Family.all {
@@ -329,7 +329,7 @@ pub fn Diary.fall(self, name: Name) -> (Int, Int)? {
       fewer += if fall > 0 and left_out > 0 { max(fall - left_out, 0) } else { fall }
     }
 
-    if fewer > 0 and fewer * 2 >= left { return (since, fewer) }
+    if fewer > 0 and fewer * 2 >= remaining { return (since, fewer) }
   }
 
   none

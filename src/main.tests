@@ -374,6 +374,22 @@ test "a joined name that was left out for a year doesn't come back as a gain" wi
   })
 }
 
+test "two names that were counted as one for a year are a fall, until the other gets a row of 0"
+    with scenarios {
+  with_families(() => {
+    both = "Quispe,Yana,50,,,\nQuispe,Puka,50,,,"
+    harvest(2023, "Huaman,Puka,5,,,")
+    harvest(2024, "{both}\nHuaman,Puka,0,,,")
+    harvest(2025, "Quispe,Yana,100,,,")
+    harvest(2026, both)
+    _ = papa("join Yana Puka --by Quispe --by Huaman")
+    state = "Puka = Yana: known only in Lares"
+    expect papa("variety Yana").lines()[0] == "{state}, dwindling (50 fewer than in 2025)"
+    harvest(2025, "Quispe,Puka,0,,,")
+    expect papa("variety Yana").lines()[0] == state
+  })
+}
+
 test "a gift counts once, and a correction can take it back" with scenarios {
   with_families(() => {
     harvest(2022, "Quispe,Puka,40,10,,")
