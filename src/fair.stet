@@ -1,19 +1,13 @@
-// The list of gifts for the next seed fair. Everyone sees it, so it says nothing about a family's
-// private varieties, and gives no totals.
-import csv
+// Plans the gifts of the whole fair, taking the varieties at risk in turn.
 import ./attendance { absentees, places_taken, room_left, stays_home }
 import ./book { Book, Year }
-import ./growing { Band, outcomes_by_band, tally, tips }
+import ./disclosure { open_title }
 import ./planning {
-  Fair, Suggestion, absent_givers, asked_of, gifts_per_season, next_gift, open_harvests,
-  respects_each_name, respects_givers,
+  Fair, Suggestion, asked_of, gifts_per_season, next_gift, respects_each_name, respects_givers,
 }
-import ./stock { is_stock_of, tubers_now }
-import ./survey { Risk, Survey, survey }
+import ./stock { is_stock_of }
+import ./survey { Survey, survey }
 import ./variety { Variety, is_whole, names_linked_to, varieties }
-
-const tips_shown = 3
-const growers_shown = 3
 
 pub data Plan { variety: Variety, survey: Survey, gifts: List<Suggestion> }
 
@@ -125,6 +119,26 @@ pub fn plan_fair(book: Book, season: Year) -> List<Plan> {
   plans
 }
 
+// With at most one plan for a variety, what holds of that plan holds of the whole fair.
+proof fn one_plan_is_affordable(book: Book, season: Year, plans: [Plan], family: Text, name: Text) {
+  require plans_for(plans, name) <= 1
+  require every plan in plans {
+    is_whole(book, plan.variety)
+      and respects_givers(plan.gifts, plan.variety.records, season)
+      and if plan.variety.names.has(name) { plan.variety.names == names_linked_to(book, name) }
+  }
+
+  claim can_afford(book, season, family, name, asked_at_fair(plans, family, name))
+
+  if plans.first_where(plan => plan.variety.names.has(name)) is some(plan) {
+    prove asked_at_fair(plans, family, name) == asked_of(plan.gifts, family)
+    names = names_linked_to(book, name)
+    prove plan.variety.records.harvests == names.flat_map(each => book.harvests_of(each))
+    prove plan.variety.records.gifts == names.flat_map(each => book.gifts_of(each))
+    prove asked_of(plan.gifts, family) == 0 or plan.gifts.any(gift => gift.giver == family)
+  }
+}
+
 // What each plan promises by itself.
 spec fn keeps_rules(plan: Plan, fair: Fair) -> Bool {
   respects_givers(plan.gifts, plan.variety.records, fair.season)
@@ -214,171 +228,4 @@ fn blank_plans(book: Book, season: Year) -> List<Plan> {
 
   plans.sort_by(plan => (plan.survey.tubers(), open_title(book, plan.variety)))
   plans
-}
-
-pub fn fair_list(book: Book, season: Year) -> Text {
-  claim never uses Variety.title  // That has the private names too.
-
-  plans = plan_fair(book, season)
-  gift_count = plans.sum(plan => plan.gifts.size).with_noun("gift", "gifts")
-  var parts: List<Text> = ["Seed fair after the {season} harvest: {gift_count} suggested."]
-  absent = absentees(book, season)
-  var left_out = List<Text>(), to_fetch = List<Text>()
-  for plan in plans {
-    givers = absent_givers(plan.variety, plan.survey, season, absent)
-    if not plan.gifts.is_empty() {
-      parts.push(plan_lines(book, plan).join("\n  "))
-    } else if not givers.is_empty() {
-      to_fetch.push("{open_title(book, plan.variety)}: {givers.sorted().join(", ")}")
-    } else {
-      growers = open_growers(plan, season)
-      if growers.is_empty() { continue }
-      left_out.push("{open_title(book, plan.variety)}: {name_growers(book, growers)}")
-    }
-  }
-
-  if not left_out.is_empty() {
-    parts.push("At risk, with no gift to suggest:\n  {left_out.join("\n  ")}")
-  }
-
-  if not to_fetch.is_empty() {
-    parts.push("Only families that aren't coming can spare:\n  {to_fetch.join("\n  ")}")
-  }
-
-  parts.join("\n\n")
-}
-
-// The same gifts, as a sheet that the secretary can amend at the fair and then record.
-pub fn fair_sheet(book: Book, season: Year) -> Text {
-  var writer = csv.Writer.for_people(',', line_ending: :lf)
-  writer.write_row(["from", "to", "variety", "tubers"])
-  for plan in plan_fair(book, season) {
-    for gift in plan.gifts {
-      writer.write_row([gift.giver, gift.receiver, gift.name, "{gift.tubers}"])
-    }
-  }
-
-  // Without the byte-order mark, Excel garbles the accents.
-  "\u{feff}{writer.take_text().trim_suffix("\n")}"
-}
-
-fn plan_lines(book: Book, plan: Plan) -> List<Text> {
-  reasons = plan.survey.state.risks().map(reason).join(", ")
-  var lines: List<Text> = ["{open_title(book, plan.variety)} ({reasons})"]
-  for gift in plan.gifts {
-    giver = with_valley(book, gift.giver)
-    home = book.families[gift.receiver]
-    receiver = "{gift.receiver} ({home.valley}, {home.altitude} m)"
-    lines.push("{giver} gives {gift.tubers} {gift.name} to {receiver}")
-    lines.push("  {results_line(book, plan, gift)}")
-  }
-
-  lines + tip_lines(plan)
-}
-
-// How the variety has fared at the receiver's altitude.
-pub fn results_line(book: Book, plan: Plan, gift: Suggestion) -> Text {
-  // No result is taken from a family that keeps the variety private.
-  claim before outcomes_by_band(shown) {
-    every harvest in shown { not plan.variety.records.private_to.has(harvest.family) }
-  }
-
-  outcomes = outcomes_by_band(open_harvests(plan.variety.records))
-  band = Band.of(book.families[gift.receiver].altitude)
-  results = if outcomes.get(band) is some(known) { tally(known) } else { "none yet" }
-  "Results at {band.label()}: {results}"
-}
-
-pub fn tip_lines(plan: Plan) -> List<Text> {
-  // No tip is taken from a family that keeps the variety private.
-  claim before tips(shown) {
-    every harvest in shown { not plan.variety.records.private_to.has(harvest.family) }
-  }
-
-  givers_first = tips(open_harvests(plan.variety.records))
-    .sorted_by(tip => not plan.gifts.any(gift => gift.giver == tip.family))
-  givers_first.first_items(tips_shown).map(tip => "Tip from {tip.line()}")
-}
-
-// The families that have the variety now and don't keep it private, with the most tubers first.
-fn open_growers(plan: Plan, season: Year) -> List<Text> {
-  spec records = plan.variety.records
-  proved require is_stock_of(plan.survey.stock, records, season)
-  claim every family: Text {
-    result.has(family)
-      == (tubers_now(records, season, family) > 0 and not records.private_to.has(family))
-  }
-
-  // Nobody is there twice.
-  claim every family in result { result.count(each => each == family) == 1 }
-
-  // The most tubers come first, and a tie goes in order of name.
-  claim every at in 1..result.size {
-    ahead = tubers_now(records, season, result[at - 1])
-    behind = tubers_now(records, season, result[at])
-    ahead > behind or (ahead == behind and result[at - 1] <= result[at])
-  }
-
-  stock = plan.survey.stock
-  stock.keys()
-    .filter(family => not plan.variety.records.private_to.has(family))
-    .sorted_by(family => (-stock[family], family[..]))
-}
-
-// Names the first few, and counts the rest.
-fn name_growers(book: Book, growers: [Text]) -> Text {
-  named = growers.first_items(growers_shown).map(family => with_valley(book, family)).join(", ")
-  if growers.size > growers_shown {
-    "{named} and {growers.size - growers_shown} more"
-  } else {
-    named
-  }
-}
-
-pub fn with_valley(book: Book, family: Str) -> Text { "{family} ({book.families[family].valley})" }
-
-fn reason(risk: Risk) -> Text {
-  match risk {
-    :one_valley(_) => "known in only one valley"
-    :dwindling(_) => "dwindling"
-    :scarce => "few tubers"
-  }
-}
-
-fn open_title(book: Book, variety: Variety) -> Text { open_names(book, variety).join(" = ") }
-
-// Leaves out any name that's only used by families who keep the variety private.
-fn open_names(book: Book, variety: Variety) -> List<Text> {
-  claim every name in result {
-    private_to = variety.records.private_to
-    book.harvests_of(name).any(harvest => not private_to.has(harvest.family))
-      or book.gifts_of(name).any(gift => not private_to.has(gift.receiver))
-  }
-
-  variety.names.filter(name => {
-    records = book.names[name]
-    users =
-      records.harvests.map(harvest => harvest.family) + records.gifts.map(gift => gift.receiver)
-    users.any(family => not variety.records.private_to.has(family))
-  })
-}
-
-// With at most one plan for a variety, what holds of that plan holds of the whole fair.
-proof fn one_plan_is_affordable(book: Book, season: Year, plans: [Plan], family: Text, name: Text) {
-  require plans_for(plans, name) <= 1
-  require every plan in plans {
-    is_whole(book, plan.variety)
-      and respects_givers(plan.gifts, plan.variety.records, season)
-      and if plan.variety.names.has(name) { plan.variety.names == names_linked_to(book, name) }
-  }
-
-  claim can_afford(book, season, family, name, asked_at_fair(plans, family, name))
-
-  if plans.first_where(plan => plan.variety.names.has(name)) is some(plan) {
-    prove asked_at_fair(plans, family, name) == asked_of(plan.gifts, family)
-    names = names_linked_to(book, name)
-    prove plan.variety.records.harvests == names.flat_map(each => book.harvests_of(each))
-    prove plan.variety.records.gifts == names.flat_map(each => book.gifts_of(each))
-    prove asked_of(plan.gifts, family) == 0 or plan.gifts.any(gift => gift.giver == family)
-  }
 }

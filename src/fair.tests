@@ -1,7 +1,9 @@
 // Checks the fair against the diary, after generated histories.
+import csv
 import json
 import ./book { Outcome }
 import ./diary { Answer, Count, Diary, Family, Handover, Name, Report, Season, Step }
+import ./fair_list { fair_list, fair_sheet }
 import ./gift_sheet { record_gifts }
 import ./playing { play, take_step }
 import ./slips { all_slips, slips_for }

@@ -4,6 +4,7 @@ import system
 import time
 import ./book { Book, Year }
 import ./fair
+import ./fair_list { fair_list, fair_sheet }
 import ./family_sheet { record_families }
 import ./forgetting
 import ./gift_sheet { record_gifts }
@@ -150,11 +151,7 @@ fn run(options: Options) -> Text {
     }
     :fair(printing) => {
       book = storage.load(path)
-      if printing.csv {
-        fair.fair_sheet(book, season(book))
-      } else {
-        fair.fair_list(book, season(book))
-      }
+      if printing.csv { fair_sheet(book, season(book)) } else { fair_list(book, season(book)) }
     }
     :slips(family) => {
       book = storage.load(path)

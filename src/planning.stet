@@ -1,5 +1,6 @@
 // Chooses the gifts that would make one variety safer.
-import ./book { Altitude, Harvest, Home, Records, Year }
+import ./book { Altitude, Home, Records, Year }
+import ./disclosure { open_harvests }
 import ./growing { Band, outcomes_by_band, prospect }
 import ./survey { Survey }
 import ./variety { Variety }
@@ -205,11 +206,4 @@ fn choose_receiver(
 
     (valleys.has(home.valley), distance, Int(outlook), fair.received.get(family) else 0, family)
   })
-}
-
-// The harvests that may be made public.
-pub fn open_harvests(records: Records) -> List<Harvest> {
-  claim every harvest in result { not records.private_to.has(harvest.family) }
-
-  records.harvests.filter(harvest => not records.private_to.has(harvest.family))
 }
