@@ -1,7 +1,8 @@
-// Checks the fair against the diary, after generated histories.
+// Checks the whole fair, with its list, sheet and slips, against the diary, after generated
+// histories.
 import csv
 import json
-import ./book { Outcome }
+import ./book { Book, Outcome }
 import ./diary { Answer, Count, Diary, Family, Handover, Name, Report, Season, Step }
 import ./fair_list { fair_list, fair_sheet }
 import ./gift_sheet { record_gifts }

@@ -4,10 +4,10 @@ import csv
 import ./attendance { absentees }
 import ./book { Book, Year }
 import ./disclosure { open_title }
-import ./fair { Plan, plan_fair }
 import ./fair_text { results_line, tip_lines, with_valley }
-import ./planning { absent_givers }
+import ./planning { Plan, plan_fair }
 import ./stock { is_stock_of, tubers_now }
+import ./suggestion { absent_givers }
 import ./survey { Risk }
 import ./variety { Variety }
 

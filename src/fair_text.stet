@@ -1,9 +1,9 @@
 // The wording that the fair's list and the slips share.
 import ./book { Book }
 import ./disclosure { open_harvests }
-import ./fair { Plan }
 import ./growing { Band, outcomes_by_band, tally, tips }
-import ./planning { Suggestion }
+import ./planning { Plan }
+import ./suggestion { Suggestion }
 
 const tips_shown = 3
 

@@ -3,7 +3,6 @@ import io
 import system
 import time
 import ./book { Book, Year }
-import ./fair
 import ./fair_list { fair_list, fair_sheet }
 import ./family_sheet { record_families }
 import ./forgetting
@@ -12,6 +11,7 @@ import ./harvest_sheet { record_harvest }
 import ./history { history }
 import ./lookup { known_name, member_named }
 import ./naming
+import ./planning
 import ./privacy
 import ./refusal { Refusal, refusal }
 import ./reply_sheet { record_replies }
@@ -117,7 +117,7 @@ fn run(options: Options) -> Text {
   claim never uses Book.set_reply except [record_replies]
 
   // The fair is planned for the latest harvest, and not from an older one's offers.
-  claim before fair.plan_fair(book, year) { book.season() == year }
+  claim before planning.plan_fair(book, year) { book.season() == year }
 
   // Every write goes through the one function that saves all of a change or none of it.
   claim never uses files except [files.read, storage.change]

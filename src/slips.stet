@@ -1,8 +1,8 @@
 // What each family brings to the fair and takes home. A slip tells nothing that the fair's list
 // doesn't, so it's made from the list's own gifts, results and tips.
 import ./book { Book, Year }
-import ./fair { Plan, plan_fair }
 import ./fair_text { results_line, tip_lines, with_valley }
+import ./planning { Plan, plan_fair }
 import ./variety { Variety }
 
 pub fn all_slips(book: Book, season: Year) -> Text {

@@ -1,4 +1,4 @@
-import ./book { Gift, Harvest, Outcome }
+import ./book { Gift, Harvest, Home, Outcome }
 import ./samples { gave, grew, homes, puka }
 import ./survey { survey }
 
