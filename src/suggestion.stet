@@ -150,8 +150,12 @@ fn spare(records: Records, season: Year, family: Str) -> Int {
   limit - given.sum(each => each.tubers)
 }
 
-// Prefers a valley that lacks the variety, then a band where it did well, or else the one nearest
-// the plot, and then a family that's down for fewer gifts.
+// Chooses among the families that can take the variety. Each rule only settles ties in those above:
+// 1. A valley that lacks the variety.
+// 2. The band nearest the giver's plot. One where the variety did well counts as no distance at
+//    all, and one where it did badly counts as one band further away than it is.
+// 3. The band with the better prospect, so one that did well wins a tie, and a bad one loses it.
+// 4. The family that's down for fewer gifts, and then the first by name.
 fn choose_receiver(
   records: Records,
   found: Survey,
@@ -185,6 +189,7 @@ fn choose_receiver(
       :did_badly => band.steps_from(source) + 1
     }
 
-    (valleys.has(home.valley), distance, Int(outlook), fair.received.get(family) else 0, family)
+    outlook_rank = Int(outlook)  // Prospect lists the most promising first.
+    (valleys.has(home.valley), distance, outlook_rank, fair.received.get(family) else 0, family)
   })
 }
