@@ -3,48 +3,9 @@ import server/scenarios {
   CommandResult, check_all_or_nothing, check_concurrent, read_file, run_command, start_command,
   write_file,
 }
-
-const families = """
-  family,valley,altitude
-  Quispe,Lares,3900
-  Huaman,Lares,3800
-  Mamani,Pisac,3850
-  Condori,Pisac,3300
-  Yupanqui,Ocongate,4100
-  """
-
-const harvest_columns = "family,variety,tubers,offered,fared,tip"
-
-// Runs a command that has to succeed, and returns what it prints.
-fn papa(arguments: Str, input: Str = "") -> Text {
-  outcome = run_command(arguments, input: input)
-  expect (outcome.exit_code, outcome.stderr) == (0, "")
-  outcome.stdout.trim_suffix("\n")
-}
-
-// Runs a command that has to be refused and leave the book alone, and returns the reason.
-fn refused(arguments: Str, input: [u8] = []) -> Text {
-  before = read_file("potatoes.json")
-  outcome = run_command(arguments, input: input)
-  expect (outcome.exit_code, outcome.stdout) == (1, "")
-  expect read_file("potatoes.json") == before
-  outcome.stderr.trim_prefix("papa: ").trim_suffix("\n")
-}
-
-fn harvest(year: Int, rows: Str) { _ = papa("harvest {year} -", "{harvest_columns}\n{rows}") }
-
-fn gifts(year: Int, rows: Str) { _ = papa("gifts {year} -", "from,to,variety,tubers\n{rows}") }
-
-const reply_columns = "family,coming,room"
-
-fn replies(year: Int, rows: Str) { _ = papa("replies {year} -", "{reply_columns}\n{rows}") }
-
-// Runs a test's commands on a machine whose book has the five families.
-fn with_families(scene: fn()) {
-  scenarios.run(main, autostart: false, () => {
-    _ = papa("families -", families)
-    scene()
-  })
+import ./scenes/helpers {
+  families, gift_columns, gifts, harvest, harvest_columns, line_break, papa, refused, replies,
+  reply_columns, suggested, with_families, with_no_book, with_six_families,
 }
 
 test "families are added and updated, however a spreadsheet saved them" with scenarios {
@@ -182,8 +143,6 @@ test "a harvest with a mistake is refused whole" with scenarios {
   })
 }
 
-const line_break = "a cell has a line break in it, or a quote that isn't closed on its line"
-
 test "a stray quote can't make the rows after it part of a tip" with scenarios {
   with_families(() => {
     sheet = """
@@ -203,7 +162,7 @@ test "every kind of sheet is refused for a line break, but not for other quotes"
       == "row 3: {line_break}"
     expect refused("families -", "family\t\"valley\taltitude\nCcori\tLares\t3600")
       == "row 1: {line_break}"
-    expect refused("gifts 2022 -", "from,to,variety,tubers\nQuispe,Mamani,\"Puka\n\",5")
+    expect refused("gifts 2022 -", "{gift_columns}\nQuispe,Mamani,\"Puka\n\",5")
       == "row 2: {line_break}"
     expect refused("harvest 2022 -", "{harvest_columns}\nHuaman,Puka,9,,,Plant 4\"")
       .starts_with("an unquoted cell contains a quote, on line 2")
@@ -397,15 +356,13 @@ test "a gift counts once, and a correction can take it back" with scenarios {
     gifts(2022, "Quispe,Mamani,Puka,10")
     expect papa("status --all").contains("Puka         40         2        0        2  secure")
 
-    sheet = "from,to,variety,tubers\nQuispe,Mamani,Puka,0"
+    sheet = "{gift_columns}\nQuispe,Mamani,Puka,0"
     expect refused("gifts 2022 -", sheet)
       == "row 2: Quispe's gift of Puka to Mamani is already recorded as 10. To change it, add --correct"
     expect papa("gifts 2022 - --correct", sheet) == "Recorded 0 gifts from the 2022 harvest."
     expect papa("status").contains("known only in Lares")
   })
 }
-
-const gift_columns = "from,to,variety,tubers"
 
 test "a gift can't be given again, changed or taken back under its other name" with scenarios {
   command = each("gifts 2026 -", "gifts 2026 - --correct")
@@ -495,7 +452,7 @@ test "a book with too large a gift opens, and the gift can be lowered or taken b
 test "a sheet of gifts with a mistake is refused whole" with scenarios {
   with_families(() => {
     harvest(2021, "Quispe,Puka,40,10,,")
-    start = "from,to,variety,tubers\nQuispe,Mamani,Puka,5\n"
+    start = "{gift_columns}\nQuispe,Mamani,Puka,5\n"
     expect refused("gifts 2021 -", "{start}Quispe,Apaza,Puka,5")
       == `row 3: no family is called "Apaza"`
     expect refused("gifts 2021 -", "{start}Quispe,Huaman,Puca,5")
@@ -515,8 +472,8 @@ fn no_harvest(year: Int) -> Text {
 test "a gift needs a harvest in its year, but a row of 0 doesn't" with scenarios {
   year = each(2016, 2025, 2027)
   with_families(() => {
-    nothing = "from,to,variety,tubers\nQuispe,Huaman,Puka,0"
-    gift = "from,to,variety,tubers\nQuispe,Mamani,Puka,10"
+    nothing = "{gift_columns}\nQuispe,Huaman,Puka,0"
+    gift = "{gift_columns}\nQuispe,Mamani,Puka,10"
     expect refused("gifts {year} -", gift) == no_harvest(year)
 
     harvest(2024, "Quispe,Puka,40,10,good,")
@@ -550,7 +507,7 @@ test "a book with misfiled gifts opens, and they can be taken back" with scenari
     write_file("potatoes.json", saved.replace(`"gifts":[]`, "\"gifts\":[{gift}]"))
     expect papa("variety Puka").ends_with("2016: Quispe gave Mamani 10 tubers")
 
-    row = "from,to,variety,tubers\nQuispe,Mamani,Puka"
+    row = "{gift_columns}\nQuispe,Mamani,Puka"
     for tubers in [5, 10] {
       expect refused("gifts 2016 -", "{row},{tubers}") == no_harvest(2016)
     }
@@ -565,7 +522,7 @@ test "gifts from an earlier harvest are said not to count against the latest" wi
   with_families(() => {
     harvest(2025, "Huaman,Yana,0,,,")
     harvest(2026, "Quispe,Puka,40,10,good,")
-    row = "from,to,variety,tubers\nQuispe,Mamani,Puka"
+    row = "{gift_columns}\nQuispe,Mamani,Puka"
     expect papa("gifts 2025 -", "{row},0") == "Recorded 0 gifts from the 2025 harvest."
     expect papa("gifts 2025 -", "{row},10") == """
       Recorded 1 gift from the 2025 harvest.
@@ -793,7 +750,7 @@ test "a family isn't asked for more under one name than it offered under it" wit
       Yupanqui,Ruki,0,,,
       """)
     _ = papa("join Puka Wila --by Quispe --by Huaman")
-    expect papa("fair --csv").lines()[1..] == ["Quispe,Mamani,Wila,10", "Quispe,Yupanqui,Puka,6"]
+    expect suggested() == ["Quispe,Mamani,Wila,10", "Quispe,Yupanqui,Puka,6"]
 
     _ = papa("gifts 2022 -", papa("fair --csv"))
     _ = papa("split Puka Wila")
@@ -802,7 +759,7 @@ test "a family isn't asked for more under one name than it offered under it" wit
 }
 
 test "a gift goes near the giver's plot, and not near its home" with scenarios {
-  scenarios.run(main, autostart: false, () => {
+  with_no_book(() => {
     _ = papa(
       "families -",
       """
@@ -856,12 +813,12 @@ test "each gift of joined names goes near the plot of the name it's listed under
         """,
     )
     _ = papa("join Puka Wila --by Quispe --by Huaman")
-    expect papa("fair --csv").lines()[1..] == ["Quispe,Condori,Wila,9", "Quispe,Yupanqui,Puka,8"]
+    expect suggested() == ["Quispe,Condori,Wila,9", "Quispe,Yupanqui,Puka,8"]
   })
 }
 
 test "one bad result doesn't send a gift far from the giver's plot" with scenarios {
-  scenarios.run(main, autostart: false, () => {
+  with_no_book(() => {
     _ = papa(
       "families -",
       """
@@ -914,7 +871,7 @@ test "every variety's first gift is planned before any second one" with scenario
       """)
 
     // These three are equally good, so they're taken in turn. The sheet still goes by variety.
-    expect papa("fair --csv").lines()[1..] == [
+    expect suggested() == [
       "Mamani,Apaza,Puka,10",
       "Mamani,Quispe,Puka,10",
       "Mamani,Huaman,Wila,10",
@@ -922,8 +879,6 @@ test "every variety's first gift is planned before any second one" with scenario
     ]
   })
 }
-
-fn suggested() -> List<Text> { papa("fair --csv").lines()[1..].map(line => copy line) }
 
 test "a family that isn't coming neither gives nor receives, though `gifts` lets it"
     with scenarios {
@@ -1015,14 +970,6 @@ test "the list ends with the seed that only absent families can spare" with scen
         Wila: Quispe
         Maki = Sani: Huaman, Quispe
       """
-  })
-}
-
-// Like with_families, with Ccori as a sixth.
-fn with_six_families(scene: fn()) {
-  with_families(() => {
-    _ = papa("families -", "family,valley,altitude\nCcori,Ocongate,3950")
-    scene()
   })
 }
 
@@ -1196,7 +1143,7 @@ const older_book = """
   """
 
 test "an older book's fair follows the replies, and each family gets its slip" with scenarios {
-  scenarios.run(main, autostart: false, () => {
+  with_no_book(() => {
     write_file("potatoes.json", older_book)
     sheet =
       "family,coming,room\nHuaman,No,\nquispe,yes,1\nMamani,yes,1\nCcori,YES,1\nYupanqui,yes,0\n"
@@ -1308,7 +1255,7 @@ test "the fair's sheet can be recorded as it is" with scenarios {
   with_families(() => {
     harvest(2022, "Quispe,\"=Ñawi, puka\",60,10,,\nMamani,Ruki,0,,,")
     sheet = papa("fair --csv")
-    expect sheet == "\u{feff}from,to,variety,tubers\n" + `"Quispe","Mamani","'=Ñawi, puka","10"`
+    expect sheet == "\u{feff}{gift_columns}\n" + `"Quispe","Mamani","'=Ñawi, puka","10"`
     expect papa("gifts 2022 -", sheet) == "Recorded 1 gift from the 2022 harvest."
     expect papa("fair") == "Seed fair after the 2022 harvest: 0 gifts suggested."
   })
@@ -1480,7 +1427,7 @@ table Change     | arguments: Str                           | input: Str {
   new_family     | "families -"                             | "family,valley,altitude\nCcori,Lares,3600"
   moved          | "families - --correct"                   | "family,valley,altitude\nQuispe,Pisac,3600"
   harvest        | "harvest 2022 -"                         | "family,variety,tubers,offered,fared\nQuispe,Puka,40,10,good"
-  gifts          | "gifts 2021 -"                           | "from,to,variety,tubers\nQuispe,Mamani,Puka,5"
+  gifts          | "gifts 2021 -"                           | "{gift_columns}\nQuispe,Mamani,Puka,5"
   replies        | "replies 2021 -"                         | "family,coming,room\nCondori,no,\nMamani,yes,1"
   join           | "join Puka Yana --by Quispe --by Huaman" | ""
   split          | "split Puka Wila"                        | ""
