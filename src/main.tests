@@ -5,7 +5,7 @@ import server/scenarios {
 }
 import ./scenes/helpers {
   families, gift_columns, gifts, harvest, harvest_columns, line_break, papa, refused, replies,
-  reply_columns, suggested, with_families, with_no_book, with_six_families,
+  reply_columns, suggested, with_busy_season, with_families, with_no_book, with_six_families,
 }
 
 test "families are added and updated, however a spreadsheet saved them" with scenarios {
@@ -1102,7 +1102,7 @@ test "a family that keeps a variety private is neither named nor counted" with s
   })
 }
 
-// A book that was saved before there were replies.
+// The records of with_busy_season, as they were saved before there were replies.
 const older_book = """
   \{"families":\{
     "Quispe":\{"valley":"Lares","altitude":3900},
@@ -1142,9 +1142,31 @@ const older_book = """
   },"joins":[]}
   """
 
-test "an older book's fair follows the replies, and each family gets its slip" with scenarios {
-  with_no_book(() => {
+// Takes replies, corrects one, and returns all that's printed along the way.
+fn run_a_fair() -> List<Text> {
+  rows = "Huaman,no,\nQuispe,yes,1\nMamani,yes,1\nCcori,yes,1\nYupanqui,yes,0"
+  [
+    papa("status --all"),
+    papa("variety Runtu"),
+    papa("fair"),
+    papa("replies 2026 -", "{reply_columns}\n{rows}"),
+    papa("fair"),
+    papa("slips"),
+    papa("replies 2026 - --correct", "{reply_columns}\nHuaman,yes,1\nCondori,yes,"),
+    papa("slips"),
+  ]
+}
+
+test "a book from before replies opens, and does just what a new one does" with scenarios {
+  with_busy_season(() => {
+    expected = run_a_fair()
     write_file("potatoes.json", older_book)
+    expect run_a_fair() == expected
+  })
+}
+
+test "the fair follows the replies, and each family gets its slip" with scenarios {
+  with_busy_season(() => {
     sheet =
       "family,coming,room\nHuaman,No,\nquispe,yes,1\nMamani,yes,1\nCcori,YES,1\nYupanqui,yes,0\n"
     expect papa("replies 2026 -", sheet) == """

@@ -61,3 +61,23 @@ pub fn with_six_families(scene: fn()) {
     scene()
   })
 }
+
+// Like with_six_families, after a 2026 harvest with offers, tips, a private variety and two gifts.
+pub fn with_busy_season(scene: fn()) {
+  with_six_families(() => {
+    harvest(2025, "Condori,Runtu,40,,good,\nYupanqui,Runtu,10,private,good,Secret spot")
+    harvest(2026, """
+      Condori,Runtu,40,20,fair,Store it dry.
+      Yupanqui,Runtu,0,,frost,
+      Quispe,Puka,60,14,good,Hill it twice.
+      Huaman,Puka,80,30,fair,
+      Huaman,Maki,18,6,good,
+      Mamani,Yana,20,,good,
+      Mamani,Suytu,40,10,good,
+      Ccori,Suytu,100,,good,
+      Yupanqui,Suytu,50,10,good,
+      """)
+    gifts(2026, "Mamani,Quispe,Suytu,5\nYupanqui,Ccori,Suytu,5")
+    scene()
+  })
+}
