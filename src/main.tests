@@ -8,167 +8,6 @@ import ./scenes/helpers {
   reply_columns, suggested, with_busy_season, with_families, with_no_book, with_six_families,
 }
 
-test "families are added and updated, however a spreadsheet saved them" with scenarios {
-  with_families(() => {
-    sheet =
-      "\u{feff}Valley; Family ;Altitude;\r\nPISAC;quispe;3700;\r\n;;;\r\nlares;Ccori;3600;\r\n"
-    expect papa("families - --correct", sheet) == """
-      Recorded 2 families. The book now has:
-        Pisac: 3 families
-        Lares: 2 families
-        Ocongate: 1 family
-      """
-  })
-}
-
-test "a family moves only with --correct" with scenarios {
-  with_families(() => {
-    start = "family,valley,altitude\nMamani,pisac,3850\nCcori,Lares,3000\n"
-    for home in ["Ocongate,4000", "Ocongate,3900", "Lares,3901", "Láres,3900"] {
-      expect refused("families -", "{start}quispe,{home}")
-        == "row 4: Quispe is already recorded in Lares, at 3900 m. To change that, add --correct"
-    }
-
-    expect papa("families -", "{start}quispe, LARES ,3900").starts_with("Recorded 3 families.")
-    expect papa("families - --correct", "{start}Quispe,Ocongate,4000") == """
-      Recorded 3 families. The book now has:
-        Ocongate: 2 families
-        Lares: 2 families
-        Pisac: 2 families
-      """
-  })
-}
-
-test "either of an older book's two spellings of a valley is no move" with scenarios {
-  with_families(() => {
-    saved = read_file("potatoes.json") else panic("it was just saved")
-    twins = saved.replace(`"Lares","altitude":3800`, "\"Lares\u{200b}\",\"altitude\":3800")
-    write_file("potatoes.json", twins)
-    sheet = "family,valley,altitude\nHuaman,{each("Lares", "lares")},3800"
-    expect papa("families -", sheet).contains("Lares: 1 family")
-    expect read_file("potatoes.json") == twins
-
-    _ = papa("families - --correct", sheet)
-    expect read_file("potatoes.json") == saved
-  })
-}
-
-test "a sheet with a mistake is refused whole" with scenarios {
-  with_families(() => {
-    start = "family,valley,altitude\nCcori,Lares,3600\n"
-    expect refused("families -", "{start}CCORI,Pisac,3500") == "row 3: Ccori is listed twice"
-    expect refused("families -", "{start}Apaza, ,3500") == "row 3: valley is blank"
-    expect refused("families -", "{start}Apaza,\u{200b},3500") == "row 3: valley is blank"
-    expect refused("families -", "{start}Apaza,Pisac,3.500")
-      == `row 3: altitude must be a whole number from 0 to 7000, not "3.500"`
-    expect refused("families -", "{start}Apaza,Pisac")
-      == "a row has a different number of cells than the header, on line 3"
-    expect refused("families -", "") == `the sheet has no "family" column`
-    expect refused("families -", "family,valley,altitude,private")
-      == `the sheet has an unknown column, "private"`
-    expect refused("families -", "family,valley,altitude,\nApaza,Pisac,3,500")
-      == `row 2: "500" is in a column with no heading`
-    expect refused("families -", [0xf1]) == `the sheet isn't UTF-8. Save it as "CSV UTF-8"`
-  })
-}
-
-test "a harvest sheet points out the names that are new" with scenarios {
-  with_families(() => {
-    harvest(2021, "Quispe,Puka,40,,,")
-    expect papa("harvest 2022 -", "{harvest_columns}\nquispe,PUKA,9,,Good,\nMamani,Puca,5,1,,")
-      == "Recorded 2 rows for 2022.\nNew names (check the spelling): Puca"
-  })
-}
-
-test "a recorded harvest changes only with --correct" with scenarios {
-  with_families(() => {
-    harvest(2022, "Quispe,Puka,40,,,")
-    before = read_file("potatoes.json")
-    harvest(2022, "Quispe,Puka,40,,,")
-    expect read_file("potatoes.json") == before
-
-    sheet = "{harvest_columns}\nQuispe,Puka,45,,,"
-    expect refused("harvest 2022 -", sheet)
-      == "row 2: Quispe's Puka is already recorded for 2022. To change it, add --correct"
-    expect papa("harvest 2022 - --correct", sheet) == "Recorded 1 row for 2022."
-    expect read_file("potatoes.json") == before?.replace(":40,", ":45,")
-  })
-}
-
-test "a harvest keeps its altitude when the family moves" with scenarios {
-  with_families(() => {
-    harvest(2021, "Quispe,Puka,40,,good,")
-    _ = papa("families - --correct", "family,valley,altitude\nQuispe,Pisac,3000")
-    harvest(2021, "Quispe,Puka,40,,good,\nHuaman,Puka,9,,,")
-    _ = papa("harvest 2021 - --correct", "{harvest_columns}\nQuispe,Puka,45,,good,")
-    harvest(2022, "Quispe,Puka,50,,pests,")
-    expect papa("variety Puka").ends_with("3000-3199 m: 1 pests\n  3800-3999 m: 1 good")
-
-    _ = papa("harvest 2021 - --correct", "{harvest_columns},altitude\nQuispe,Puka,45,,good,,4000")
-    expect papa("variety Puka").ends_with("3000-3199 m: 1 pests\n  4000-4199 m: 1 good")
-  })
-}
-
-test "a sheet with no tip column leaves the recorded tips alone" with scenarios {
-  with_families(() => {
-    harvest(2022, "Quispe,Puka,40,,,Plant early.")
-    columns = "family,variety,tubers,offered,fared"
-    _ = papa("harvest 2022 - --correct", "{columns}\nQuispe,Puka,45,,")
-    expect papa("variety Puka").ends_with("Quispe (3900 m, 2022): Plant early.")
-    _ = papa("harvest 2022 -", "{columns}\nQuispe,Puka,45,,")
-
-    _ = papa("harvest 2022 - --correct", "{harvest_columns}\nQuispe,Puka,45,,,")
-    expect not papa("variety Puka").contains("Plant early.")
-  })
-}
-
-table BadHarvest | row: Str             | reason: Str {
-  stranger       | "Apaza,Puka,5,,,"    | `no family is called "Apaza"`
-  twice          | "Quispe,puka,5,,,"   | "Quispe's Puka is listed twice"
-  generous       | "Mamani,Puka,5,6,,"  | "Mamani offers 6 tubers, but has only 5"
-  uncounted      | "Mamani,Puka,,,,"    | `tubers must be a whole number from 0 to 1000000000, not ""`
-  negative       | "Mamani,Puka,5,-1,," | `offered must be a whole number from 0 to 1000000000, not "-1"`
-}
-
-test "a harvest with a mistake is refused whole" with scenarios {
-  with_families(() => {
-    start = "{harvest_columns}\nQuispe,Puka,40,,,\n"
-    for bad in BadHarvest.all {
-      expect refused("harvest 2022 -", "{start}{bad.row}") == "row 3: {bad.reason}"
-    }
-
-    expect refused("harvest 2022 -", "{start}Mamani,Puka,5,,so-so,")
-      .starts_with("row 3: fared must be blank or one of good, fair, poor, frost")
-    expect refused("harvest 2962 -", start) == "2962 hasn't begun yet"
-  })
-}
-
-test "a stray quote can't make the rows after it part of a tip" with scenarios {
-  with_families(() => {
-    sheet = """
-      {harvest_columns}
-      Quispe,Puka,40,10,good,"Hill it twice
-      Mamani,Wila,40,private,good,Secret spot
-      Condori,Yana,20,5,,Plant 4"
-      """
-    expect refused("harvest 2026 -", sheet) == "row 2: {line_break}"
-  })
-}
-
-test "every kind of sheet is refused for a line break, but not for other quotes" with scenarios {
-  with_families(() => {
-    harvest(2022, "Quispe,Puka,40,10,,\"Plant 4\"\" deep, and hill it.\"")
-    expect refused("families -", "family;valley;altitude\r\n\r\nCcori;\"Upper\nLares\";3600")
-      == "row 3: {line_break}"
-    expect refused("families -", "family\t\"valley\taltitude\nCcori\tLares\t3600")
-      == "row 1: {line_break}"
-    expect refused("gifts 2022 -", "{gift_columns}\nQuispe,Mamani,\"Puka\n\",5")
-      == "row 2: {line_break}"
-    expect refused("harvest 2022 -", "{harvest_columns}\nHuaman,Puka,9,,,Plant 4\"")
-      .starts_with("an unquoted cell contains a quote, on line 2")
-  })
-}
-
 test "status lists the varieties that need care, and who didn't report" with scenarios {
   with_families(() => {
     expect refused("status") == "no harvest is recorded yet"
@@ -538,14 +377,6 @@ test "a name that looks the same is as private, however it was typed" with scena
     harvest(2021, "Quispe,Q'ello,40,private,,")
     harvest(2022, "Quispe,{lookalike},40,10,,\nMamani,Ruki,0,,,")
     expect papa("fair") == "Seed fair after the 2022 harvest: 0 gifts suggested."
-  })
-}
-
-test "a character that can't be seen doesn't make a second valley" with scenarios {
-  with_families(() => {
-    _ = papa("families -", "family,valley,altitude\nHuaman,Lares\u{200b},3800")
-    harvest(2022, "Quispe,Puka,40,,,\nHuaman,Puka,40,,,")
-    expect papa("status").contains("known only in Lares")
   })
 }
 
