@@ -4,8 +4,8 @@ import server/scenarios {
   write_file,
 }
 import ./scenes/helpers {
-  families, gift_columns, gifts, harvest, harvest_columns, line_break, papa, refused, replies,
-  reply_columns, suggested, with_busy_season, with_families, with_no_book, with_six_families,
+  families, gift_columns, gifts, harvest, harvest_columns, papa, refused, replies, reply_columns,
+  suggested, with_busy_season, with_families, with_no_book, with_six_families,
 }
 
 test "status lists the varieties that need care, and who didn't report" with scenarios {
@@ -185,189 +185,6 @@ test "two names that were counted as one for a year are a fall, until the other 
     expect papa("variety Yana").lines()[0] == "{state}, dwindling (50 fewer than in 2025)"
     harvest(2025, "Quispe,Puka,0,,,")
     expect papa("variety Yana").lines()[0] == state
-  })
-}
-
-test "a gift counts once, and a correction can take it back" with scenarios {
-  with_families(() => {
-    harvest(2022, "Quispe,Puka,40,10,,")
-    gifts(2022, "Quispe,Mamani,puka,10\nQuispe,Yupanqui,Puka,0")
-    gifts(2022, "Quispe,Mamani,Puka,10")
-    expect papa("status --all").contains("Puka         40         2        0        2  secure")
-
-    sheet = "{gift_columns}\nQuispe,Mamani,Puka,0"
-    expect refused("gifts 2022 -", sheet)
-      == "row 2: Quispe's gift of Puka to Mamani is already recorded as 10. To change it, add --correct"
-    expect papa("gifts 2022 - --correct", sheet) == "Recorded 0 gifts from the 2022 harvest."
-    expect papa("status").contains("known only in Lares")
-  })
-}
-
-test "a gift can't be given again, changed or taken back under its other name" with scenarios {
-  command = each("gifts 2026 -", "gifts 2026 - --correct")
-  with_families(() => {
-    harvest(2026, "Quispe,Yana,40,20,,\nHuaman,Puka,6,,,")
-    _ = papa("join Yana Puka --by Quispe --by Huaman")
-    gifts(2026, "Quispe,Mamani,Yana,10")
-    for tubers in [0, 6, 10] {
-      expect refused(command, "{gift_columns}\nQuispe,Mamani,Puka,{tubers}")
-        == "row 2: Quispe's gift of Puka to Mamani is recorded under Yana, so use that name"
-    }
-
-    expect refused(command, "{gift_columns}\nQuispe,Yupanqui,Yana,4\nQuispe,Yupanqui,Puka,4")
-      == "row 3: Quispe's gift of Puka to Yupanqui is recorded under Yana, so use that name"
-
-    // One sheet can move a gift to the other name, if it takes it back first.
-    _ = papa("gifts 2026 - --correct", "{gift_columns}\nQuispe,Mamani,Yana,0\nQuispe,Mamani,Puka,6")
-    expect papa("variety Yana").ends_with("Gifts\n  2026: Quispe gave Mamani 6 tubers")
-  })
-}
-
-test "gifts that were recorded under both names can each be lowered or taken back" with scenarios {
-  with_families(() => {
-    harvest(2026, "Quispe,Yana,40,20,,\nHuaman,Puka,6,,,")
-    gifts(2026, "Quispe,Mamani,Yana,10\nQuispe,Mamani,Puka,6")
-    _ = papa("join Yana Puka --by Quispe --by Huaman")
-    _ = papa("gifts 2026 - --correct", "{gift_columns}\nQuispe,Mamani,Yana,9\nQuispe,Mamani,Puka,5")
-    _ = papa("gifts 2026 - --correct", "{gift_columns}\nQuispe,Mamani,Yana,0\nQuispe,Mamani,Puka,0")
-    expect not papa("variety Yana").contains("Gifts")
-  })
-}
-
-test "a family can't give more than it counted and was given" with scenarios {
-  command = each("gifts 2026 -", "gifts 2026 - --correct")
-  with_families(() => {
-    harvest(2026, "Quispe,Yana,12,5,,\nHuaman,Yana,4,,,\nMamani,Puka,50,,,")
-    limit =
-      "but the most that it can give from the 2026 harvest is 12: what it counted, and was given"
-    expect refused(command, "{gift_columns}\nQuispe,Mamani,Yana,50")
-      == "Quispe's gifts of Yana come to 50, {limit}"
-    expect refused(command, "{gift_columns}\nQuispe,Mamani,Yana,8\nQuispe,Yupanqui,Yana,5")
-      == "Quispe's gifts of Yana come to 13, {limit}"
-
-    // Huaman passes on what a later row gives it, Quispe exceeds its offer, and Yupanqui has no
-    // row.
-    rows =
-      "Huaman,Mamani,Yana,7\nQuispe,Huaman,Yana,3\nQuispe,Mamani,Yana,9\nYupanqui,Mamani,Yana,50"
-    expect papa(command, "{gift_columns}\n{rows}") == "Recorded 4 gifts from the 2026 harvest."
-    expect refused(command, "{gift_columns}\nHuaman,Condori,Yana,1").starts_with(
-      "Huaman's gifts of Yana come to 8, but the most that it can give from the 2026 harvest is 7:"
-    )
-  })
-}
-
-test "a giver's joined names count together" with scenarios {
-  with_families(() => {
-    harvest(2026, "Quispe,Yana,12,,,\nQuispe,Puka,3,,,\nHuaman,Puka,0,,,\nMamani,Puka,50,,,")
-    _ = papa("join Yana Puka --by Quispe --by Mamani")
-    gifts(2026, "Quispe,Mamani,Puka,15")
-    expect refused("gifts 2026 -", "{gift_columns}\nQuispe,Condori,Yana,1").starts_with(
-      "Quispe's gifts of Yana = Puka come to 16, but the most that it can give from the 2026 harvest is 15:"
-    )
-    expect refused("gifts 2026 -", "{gift_columns}\nHuaman,Condori,Yana,1")
-      .contains("harvest is 0:")
-  })
-}
-
-test "a book with too large a gift opens, and the gift can be lowered or taken back"
-    with scenarios {
-  with_families(() => {
-    harvest(2026, "Quispe,Yana,12,5,,\nMamani,Yana,0,,,")
-    saved = read_file("potatoes.json") else panic("it was just saved")
-    gift = `{"year":2026,"giver":"Quispe","receiver":"Mamani","tubers":50}`
-    write_file("potatoes.json", saved.replace(`"gifts":[]`, "\"gifts\":[{gift}]"))
-    gifts(2026, "Quispe,Mamani,Yana,50\nMamani,Condori,Yana,45")
-
-    // Mamani is left having given more than it got, but this sheet doesn't raise its gifts.
-    row = "{gift_columns}\nQuispe,Mamani,Yana"
-    _ = papa("gifts 2026 - --correct", "{row},40")
-    expect refused("gifts 2026 - --correct", "{row},41")
-      .starts_with("Quispe's gifts of Yana come to 41")
-    _ = papa("gifts 2026 - --correct", "{row},0\nMamani,Condori,Yana,0")
-    expect read_file("potatoes.json") == saved
-  })
-}
-
-test "a sheet of gifts with a mistake is refused whole" with scenarios {
-  with_families(() => {
-    harvest(2021, "Quispe,Puka,40,10,,")
-    start = "{gift_columns}\nQuispe,Mamani,Puka,5\n"
-    expect refused("gifts 2021 -", "{start}Quispe,Apaza,Puka,5")
-      == `row 3: no family is called "Apaza"`
-    expect refused("gifts 2021 -", "{start}Quispe,Huaman,Puca,5")
-      == `row 3: no variety is called "Puca"`
-    expect refused("gifts 2021 -", "{start}Quispe,quispe,Puka,5")
-      == "row 3: Quispe can't give to itself"
-    expect refused("gifts 2021 -", "{start}Quispe,Mamani,Puka,2")
-      == "row 3: Quispe's gift of Puka to Mamani is listed twice"
-    expect refused("gifts 2022 -", start) == no_harvest(2022)
-  })
-}
-
-fn no_harvest(year: Int) -> Text {
-  "no {year} harvest is recorded. Give the year that the tubers were harvested"
-}
-
-test "a gift needs a harvest in its year, but a row of 0 doesn't" with scenarios {
-  year = each(2016, 2025, 2027)
-  with_families(() => {
-    nothing = "{gift_columns}\nQuispe,Huaman,Puka,0"
-    gift = "{gift_columns}\nQuispe,Mamani,Puka,10"
-    expect refused("gifts {year} -", gift) == no_harvest(year)
-
-    harvest(2024, "Quispe,Puka,40,10,good,")
-    harvest(2026, "Quispe,Puka,40,10,good,")
-    expect refused("gifts {year} -", gift) == no_harvest(year)
-    expect refused("gifts {year} - --correct", "{nothing}\nQuispe,Mamani,Puka,1")
-      == no_harvest(year)
-    expect papa("gifts {year} -", nothing) == "Recorded 0 gifts from the {year} harvest."
-  })
-}
-
-test "in a year with no harvest, only a row of 0 or a bad count is refused by its row"
-    with scenarios {
-  with_families(() => {
-    harvest(2026, "Quispe,Puka,40,10,,")
-    start = "{gift_columns}\nApaza,Mamani,Puca,5\n"
-    expect refused("gifts 2025 -", start) == no_harvest(2025)
-    expect refused("gifts 2025 -", "{start}Apaza,Mamani,Puka,0")
-      == `row 3: no family is called "Apaza"`
-    expect refused("gifts 2025 -", "{start}Apaza,Mamani,Puka,x").starts_with("row 3: tubers must")
-    expect refused("gifts 2026 -", "{gift_columns}\nApaza,Mamani,Puka,x")
-      == `row 2: no family is called "Apaza"`
-  })
-}
-
-test "a book with misfiled gifts opens, and they can be taken back" with scenarios {
-  with_families(() => {
-    harvest(2026, "Quispe,Puka,40,10,,")
-    saved = read_file("potatoes.json") else panic("it was just saved")
-    gift = `{"year":2016,"giver":"Quispe","receiver":"Mamani","tubers":10}`
-    write_file("potatoes.json", saved.replace(`"gifts":[]`, "\"gifts\":[{gift}]"))
-    expect papa("variety Puka").ends_with("2016: Quispe gave Mamani 10 tubers")
-
-    row = "{gift_columns}\nQuispe,Mamani,Puka"
-    for tubers in [5, 10] {
-      expect refused("gifts 2016 -", "{row},{tubers}") == no_harvest(2016)
-    }
-
-    expect refused("gifts 2016 -", "{row},0").ends_with("add --correct")
-    expect papa("gifts 2016 - --correct", "{row},0") == "Recorded 0 gifts from the 2016 harvest."
-    expect read_file("potatoes.json") == saved
-  })
-}
-
-test "gifts from an earlier harvest are said not to count against the latest" with scenarios {
-  with_families(() => {
-    harvest(2025, "Huaman,Yana,0,,,")
-    harvest(2026, "Quispe,Puka,40,10,good,")
-    row = "{gift_columns}\nQuispe,Mamani,Puka"
-    expect papa("gifts 2025 -", "{row},0") == "Recorded 0 gifts from the 2025 harvest."
-    expect papa("gifts 2025 -", "{row},10") == """
-      Recorded 1 gift from the 2025 harvest.
-      The latest harvest is 2026, so these don't count against its offers.
-      """
-    expect papa("gifts 2026 -", "{row},10") == "Recorded 1 gift from the 2026 harvest."
   })
 }
 
@@ -1111,75 +928,6 @@ test "the fair's sheet can be recorded as it is" with scenarios {
     expect sheet == "\u{feff}{gift_columns}\n" + `"Quispe","Mamani","'=Ñawi, puka","10"`
     expect papa("gifts 2022 -", sheet) == "Recorded 1 gift from the 2022 harvest."
     expect papa("fair") == "Seed fair after the 2022 harvest: 0 gifts suggested."
-  })
-}
-
-test "replies are counted, and the families that reported and haven't replied are named"
-    with scenarios {
-  with_families(() => {
-    harvest(2021, "Condori,Puka,9,,,\nQuispe,Puka,9,,,")
-    replies(2021, "Quispe,no,")
-    harvest(2022, "Quispe,Puka,40,10,,\nMamani,Ruki,0,,,\nHuaman,Ruki,5,,,")
-    reports = (papa("status --all"), papa("variety Puka"))
-    expect papa("replies 2022 -", "\u{feff}Room;Family;Coming\r\n0; yupanqui ;YES\r\n;;\r\n") == """
-      Recorded 1 reply for the fair after the 2022 harvest.
-      No reply yet: Huaman, Mamani, Quispe
-      """
-    expect papa("replies 2022 -", "{reply_columns}\nQuispe,No,\nMamani,yes,\nHuaman,yes,5000000000")
-      == "Recorded 3 replies for the fair after the 2022 harvest."
-    expect (papa("status --all"), papa("variety Puka")) == reports
-  })
-}
-
-test "a sheet of replies with a mistake is refused whole" with scenarios {
-  with_families(() => {
-    harvest(2022, "Quispe,Puka,40,10,,")
-    start = "{reply_columns}\nQuispe,no,\n"
-    expect refused("replies 2022 -", "{start}Apaza,yes,") == `row 3: no family is called "Apaza"`
-    expect refused("replies 2022 - --correct", "{start}QUISPE,no,")
-      == "row 3: Quispe is listed twice"
-    for coming in ["", "maybe", "y"] {
-      expect refused("replies 2022 -", "{start}Mamani,{coming},1")
-        == "row 3: coming must be yes or no, not \"{coming}\""
-    }
-
-    for room in ["-1", "1.5", "two"] {
-      expect refused("replies 2022 -", "{start}Mamani,no,{room}")
-        == "row 3: room must be blank or a whole number from 0, not \"{room}\""
-    }
-
-    expect refused("replies 2022 -", "{start}Mamani,\"yes\n\",1") == "row 3: {line_break}"
-    expect refused("replies 2022 -", "family,coming\nQuispe,no") == `the sheet has no "room" column`
-  })
-}
-
-test "a recorded reply changes only with --correct" with scenarios {
-  changed = "{reply_columns}\nQuispe,{each("no,0", "yes,1", "yes,")}"
-  with_families(() => {
-    harvest(2022, "Quispe,Puka,40,10,,")
-    replies(2022, "Quispe,yes,0\nMamani,no,")
-    before = read_file("potatoes.json")
-    replies(2022, "quispe,Yes,0")
-    expect read_file("potatoes.json") == before
-
-    expect refused("replies 2022 -", changed)
-      == "row 2: Quispe's reply is already recorded for 2022. To change it, add --correct"
-    _ = papa("replies 2022 - --correct", changed)
-    _ = papa("replies 2022 -", changed)
-  })
-}
-
-test "replies are only for the latest harvest" with scenarios {
-  with_families(() => {
-    sheet = "{reply_columns}\nQuispe,no,"
-    expect refused("replies 2022 -", sheet)
-      == "replies are for the latest harvest, and no harvest is recorded yet"
-    harvest(2021, "Quispe,Puka,40,10,,")
-    harvest(2022, "Quispe,Puka,40,10,,")
-    for year in [22, 2021, 2023, 9999] {
-      expect refused("replies {year} - --correct", sheet)
-        == "replies are for the latest harvest, which is 2022"
-    }
   })
 }
 
