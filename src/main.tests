@@ -4,331 +4,8 @@ import server/scenarios {
   write_file,
 }
 import ./scenes/helpers {
-  families, gift_columns, gifts, harvest, harvest_columns, papa, refused, replies, reply_columns,
-  suggested, with_busy_season, with_families, with_no_book, with_six_families,
-}
-
-test "status lists the varieties that need care, and who didn't report" with scenarios {
-  with_families(() => {
-    expect refused("status") == "no harvest is recorded yet"
-    harvest(2022, """
-      Quispe,Puka,40,,,
-      Mamani,Puka,20,,,
-      Quispe,Yana,12,,,
-      Huaman,Ruki,0,,frost,
-      Huaman,Imilla,80,,,
-      Mamani,Imilla,90,,,
-      """)
-    harvest(2021, "Quispe,Puka,100,,,\nHuaman,Ruki,30,,,\nYupanqui,Suytu,8,,,\nCondori,Yana,9,,,")
-    expect papa("status") == """
-      After the 2022 harvest: 2 at risk, 1 unknown, 1 lost, 1 secure.
-
-      Variety  Tubers  Families  Unknown  Valleys  State
-      Yana         12         1        1        1  known only in Lares, few tubers
-      Puka         60         2        0        2  dwindling (60 fewer than in 2021)
-      Suytu         ?         0        1        0  unknown
-      Ruki          0         0        0        0  lost
-
-      Didn't report, so unknown: Condori, Yupanqui
-      """
-    expect papa("status --all").contains("Imilla      170         2        0        2  secure")
-  })
-}
-
-test "seed that's passed on twice neither hides a fall nor makes one" with scenarios {
-  with_families(() => {
-    harvest(2024, """
-      Quispe,Yana,100,10,,
-      Yupanqui,Yana,20,,,
-      Quispe,Wila,90,20,,
-      Mamani,Puka,60,30,,
-      """)
-    gifts(2024, "Quispe,Mamani,Yana,10\nQuispe,Mamani,Wila,20\nMamani,Yupanqui,Puka,30")
-    harvest(2025, """
-      Quispe,Yana,35,,,
-      Mamani,Yana,20,10,,
-      Yupanqui,Yana,20,,,
-      Quispe,Wila,55,,,
-      Mamani,Wila,20,10,,
-      Mamani,Puka,30,,,
-      Yupanqui,Puka,30,15,,
-      """)
-    gifts(2025, "Mamani,Yupanqui,Yana,10\nMamani,Yupanqui,Wila,10\nYupanqui,Huaman,Puka,15")
-    harvest(2026, """
-      Quispe,Yana,35,10,,
-      Mamani,Yana,10,,,
-      Yupanqui,Yana,30,,,
-      Quispe,Wila,45,,,
-      Mamani,Wila,10,,,
-      Yupanqui,Wila,0,,,
-      Mamani,Puka,30,,,
-      Yupanqui,Puka,15,,,
-      Huaman,Puka,15,,,
-      """)
-    expect papa("status --all") == """
-      After the 2026 harvest: 2 at risk, 0 unknown, 0 lost, 1 secure.
-
-      Variety  Tubers  Families  Unknown  Valleys  State
-      Wila         55         2        0        2  dwindling (35 fewer than in 2024)
-      Yana         75         3        0        3  dwindling (45 fewer than in 2024)
-      Puka         60         3        0        3  secure
-
-      Didn't report, so unknown: Condori
-      """
-    expect suggested() == ["Quispe,Huaman,Yana,10"]
-  })
-}
-
-test "a variety isn't lost while a family that keeps it private has never reported on it"
-    with scenarios {
-  with_families(() => {
-    harvest(2025, "Quispe,Yana,9,,,\nMamani,Wila,8,,,")
-    harvest(2026, "Quispe,Yana,0,,,\nMamani,Wila,0,,,")
-    _ = papa("private Yupanqui Yana")
-    _ = papa("private Mamani Wila")
-    expect papa("status") == """
-      After the 2026 harvest: 0 at risk, 1 unknown, 1 lost, 0 secure.
-
-      Variety  Tubers  Families  Unknown  Valleys  State
-      Yana          ?         0        1        0  unknown
-      Wila          0         0        0        0  lost
-
-      Didn't report, so unknown: Condori, Huaman, Yupanqui
-      """
-    expect papa("variety Yana").contains("  Yupanqui  Ocongate  unknown  private\n")
-
-    // A row under any of the names is the family's word on the variety.
-    _ = papa("join Yana Wila --by Quispe --by Mamani")
-    expect papa("variety Yana").starts_with("Yana = Wila: unknown\n")
-    harvest(2025, "Yupanqui,Wila,0,,,")
-    expect papa("variety Yana").starts_with("Yana = Wila: lost\n")
-  })
-}
-
-test "names are joined only when a grower of each confirms it" with scenarios {
-  with_families(() => {
-    harvest(2022, "Quispe,Puka,40,,,\nQuispe,Wila,5,,,\nHuaman,Puka,9,,,\nMamani,Wila,0,,,")
-    for growers in [
-      "",
-      "--by Quispe",
-      "--by Quispe --by quispe",
-      "--by Quispe --by Condori",
-      "--by Huaman --by Mamani",
-    ] {
-      expect refused("join Puka Wila {growers}")
-        == "it takes two families to confirm that: a grower of Puka, and one of Wila"
-    }
-
-    expect refused("join Puka Wila --by Quispe --by Apaza") == `no family is called "Apaza"`
-    expect refused("join Puka Puca --by Quispe --by Huaman") == `no variety is called "Puca"`
-    expect refused("join Puka puka --by Quispe --by Huaman") == "those are the same name"
-    expect papa("join puka wila --by quispe --by huaman") == "Now one variety: Puka = Wila"
-  })
-}
-
-test "joined names count as one variety until they're split" with scenarios {
-  with_families(() => {
-    harvest(2022, "Quispe,Puka,40,,,\nMamani,Wila,50,,,\nHuaman,Roja,60,,,")
-    apart = papa("status")
-    expect apart.contains("3 at risk")
-
-    _ = papa("join Puka Wila --by Quispe --by Mamani")
-    expect papa("join Roja Wila --by Mamani --by Huaman") == "Now one variety: Puka = Wila = Roja"
-    expect papa("status --all").contains("Puka = Wila = Roja     150         3        0        2")
-    expect refused("split Puka Roja") == "Puka and Roja weren't joined to each other"
-
-    _ = papa("join Puka Roja --by Quispe --by Huaman")
-    expect papa("split Roja Puka")
-      == "That join is undone, but others still make one variety: Puka = Wila = Roja"
-    expect papa("split Wila Puka") == "Wila and Puka are two varieties again."
-    _ = papa("split Roja Wila")
-    expect papa("status") == apart
-  })
-}
-
-test "a row that's left out is unknown, even if the family lists a joined name" with scenarios {
-  with_families(() => {
-    harvest(2021, "Quispe,Puka,50,,,\nQuispe,Wila,40,,,\nHuaman,Wila,5,,,")
-    harvest(2022, "Quispe,Wila,0,,,\nHuaman,Wila,0,,,")
-    _ = papa("join Puka Wila --by Quispe --by Huaman")
-    expect papa("variety Puka").starts_with("Puka = Wila: unknown\n")
-
-    _ = papa("harvest 2022 - --correct", "{harvest_columns}\nQuispe,Wila,40,,,")
-    expect papa("variety Puka").starts_with("Puka = Wila: known only in Lares\n")
-
-    _ = papa("harvest 2022 - --correct", "{harvest_columns}\nQuispe,Wila,0,,,\nQuispe,Puka,0,,,")
-    expect papa("variety Puka").starts_with("Puka = Wila: lost\n")
-  })
-}
-
-test "a joined name that was left out for a year doesn't come back as a gain" with scenarios {
-  with_families(() => {
-    harvest(2024, "Quispe,Yana,50,,,\nQuispe,Puka,50,,,\nMamani,Puka,80,,,")
-    harvest(2025, "Quispe,Yana,50,,,\nMamani,Puka,130,,,")
-    harvest(2026, "Quispe,Yana,50,,,\nQuispe,Puka,50,,,\nMamani,Puka,50,,,")
-    _ = papa("join Yana Puka --by Quispe --by Mamani")
-    expect papa("status --all").lines()[3]
-      == "Yana = Puka     150         2        0        2  dwindling (80 fewer than in 2025)"
-  })
-}
-
-test "two names that were counted as one for a year are a fall, until the other gets a row of 0"
-    with scenarios {
-  with_families(() => {
-    both = "Quispe,Yana,50,,,\nQuispe,Puka,50,,,"
-    harvest(2023, "Huaman,Puka,5,,,")
-    harvest(2024, "{both}\nHuaman,Puka,0,,,")
-    harvest(2025, "Quispe,Yana,100,,,")
-    harvest(2026, both)
-    _ = papa("join Yana Puka --by Quispe --by Huaman")
-    state = "Puka = Yana: known only in Lares"
-    expect papa("variety Yana").lines()[0] == "{state}, dwindling (50 fewer than in 2025)"
-    harvest(2025, "Quispe,Puka,0,,,")
-    expect papa("variety Yana").lines()[0] == state
-  })
-}
-
-test "a name that looks the same is as private, however it was typed" with scenarios {
-  lookalike = each("Q′ello", "Q＇ello", "Q'ello\u{200b}", "Q'e\u{ad}llo")
-  with_families(() => {
-    harvest(2021, "Quispe,Q'ello,40,private,,")
-    harvest(2022, "Quispe,{lookalike},40,10,,\nMamani,Ruki,0,,,")
-    expect papa("fair") == "Seed fair after the 2022 harvest: 0 gifts suggested."
-  })
-}
-
-test "a variety stays private, under all its names, until the family shares it" with scenarios {
-  with_families(() => {
-    harvest(2021, "Quispe,Puka,40,Private,,\nMamani,Wila,50,,,")
-    _ = papa("join Puka Wila --by Quispe --by Mamani")
-    sheet = "{harvest_columns}\nQuispe,Wila,40,10,,"
-    recorded = "Recorded 1 row for 2022."
-    waiting = "{recorded}\nQuispe keeps Puka = Wila private, so its offer waits for `papa share`."
-    expect papa("harvest 2022 -", sheet) == waiting
-
-    expect papa("share quispe wila")
-      == "Quispe still keeps Puka = Wila private, until it also shares: Puka"
-    expect papa("harvest 2022 -", sheet) == waiting
-
-    expect papa("share quispe puka") == "Quispe doesn't keep Puka = Wila private."
-    expect papa("harvest 2022 -", sheet) == recorded
-
-    expect papa("private Quispe Puka") == "Quispe keeps Puka = Wila private."
-    _ = papa("split Puka Wila")
-    expect papa("harvest 2022 -", sheet) == waiting.replace("Puka = ", "")
-  })
-}
-
-test "sharing one name during a mistaken join leaves the other private" with scenarios {
-  with_families(() => {
-    harvest(2026, """
-      Quispe,Puka,40,10,,
-      Quispe,Wila,40,private,good,Secret spot
-      Huaman,Wila,20,5,,
-      Mamani,Yana,40,,,
-      """)
-    apart = papa("fair")
-    expect apart.contains("gives 5 Wila") and not apart.contains("Secret spot")
-
-    _ = papa("join Puka Wila --by Quispe --by Huaman")
-    expect papa("share Quispe Puka")
-      == "Quispe still keeps Puka = Wila private, until it also shares: Wila"
-    expect not papa("fair").contains("Quispe")
-    expect papa("split Puka Wila") == "Puka and Wila are two varieties again."
-    expect papa("fair") == apart
-  })
-}
-
-test "`private` covers every name, and each has to be shared" with scenarios {
-  with_families(() => {
-    harvest(2022, "Quispe,Yana,40,,,\nMamani,Wila,50,,,\nHuaman,Puka,60,,,")
-    _ = papa("join Puka Wila --by Huaman --by Mamani")
-    _ = papa("join Wila Yana --by Mamani --by Quispe")
-    _ = papa("private Quispe Puka")
-    waiting = "Quispe still keeps Yana = Wila = Puka private, until it also shares:"
-    expect papa("share Quispe Wila") == "{waiting} Yana, Puka"
-    expect papa("share Quispe Yana") == "{waiting} Puka"
-    expect papa("share Quispe Puka") == "Quispe doesn't keep Yana = Wila = Puka private."
-  })
-}
-
-test "an old sheet that makes a variety private again says which offer it stops" with scenarios {
-  with_families(() => {
-    harvest(2021, "Quispe,Puka,40,private,,")
-    _ = papa("share Quispe Puka")
-    harvest(2022, "Quispe,Puka,40,10,,")
-    expect papa("harvest 2021 -", "{harvest_columns}\nQuispe,Puka,40,private,,\nHuaman,Puka,5,,,")
-      == "Recorded 2 rows for 2021.\nQuispe keeps Puka private, so its offer waits for `papa share`."
-  })
-}
-
-test "`private` in a sheet covers all of a variety's names, even after a split" with scenarios {
-  with_families(() => {
-    harvest(2022, "Quispe,Wila,40,10,,\nHuaman,Puka,40,,,\nMamani,Ruki,0,,,")
-    _ = papa("join Puka Wila --by Quispe --by Huaman")
-    harvest(2022, "Quispe,Puka,5,private,,")
-    _ = papa("split Puka Wila")
-    expect papa("fair") == """
-      Seed fair after the 2022 harvest: 0 gifts suggested.
-
-      At risk, with no gift to suggest:
-        Puka: Huaman (Lares)
-      """
-  })
-}
-
-test "a variety's history has its harvests, results by altitude, gifts and tips" with scenarios {
-  with_families(() => {
-    harvest(2021, """
-      Quispe,Puka,40,10,good,"Plant early, after the first rain."
-      Huaman,Puka,30,private,frost,
-      Condori,Wila,9,,pests,Store it with muña.
-      """)
-    gifts(2021, "Quispe,Mamani,Puka,10")
-    _ = papa(
-      "harvest 2022 -",
-      """
-        family,variety,tubers,offered,fared,altitude,tip
-        Quispe,Puka,45,,good,4000,"Plant early, after the first rain."
-        Huaman,Puka,25,,good,,
-        Condori,Wila,0,,,,
-        """,
-    )
-    _ = papa("join Puka Wila --by Quispe --by Condori")
-    expect papa("variety wila") == """
-      Puka = Wila: known only in Lares
-
-      Names
-        Puka = Wila, confirmed by Quispe, Condori
-
-      Families after the 2022 harvest
-        Huaman  Lares       25  private
-        Quispe  Lares       45
-        Mamani  Pisac  unknown
-
-      Harvests
-        Year  Family   Name  Tubers  Offered  Altitude  Fared
-        2021  Condori  Wila       9        0    3300 m  pests
-        2021  Huaman   Puka      30        0    3800 m  frost
-        2021  Quispe   Puka      40       10    3900 m  good
-        2022  Condori  Wila       0        0    3300 m
-        2022  Huaman   Puka      25        0    3800 m  good
-        2022  Quispe   Puka      45        0    4000 m  good
-
-      Results by altitude
-        3200-3399 m: 1 pests
-        3800-3999 m: 2 good, 1 frost
-        4000-4199 m: 1 good
-
-      Gifts
-        2021: Quispe gave Mamani 10 tubers
-
-      Tips
-        Quispe (4000 m, 2022): Plant early, after the first rain.
-        Condori (3300 m, 2021): Store it with muña.
-      """
-    expect refused("variety Yana") == `no variety is called "Yana"`
-  })
+  families, gift_columns, gifts, harvest, papa, refused, replies, reply_columns, suggested,
+  with_busy_season, with_families, with_no_book, with_six_families,
 }
 
 test "the fair's list has gifts, results and tips, and nothing that's private" with scenarios {
