@@ -119,21 +119,33 @@ pub spec fn Book.keeps_private(self, family: Text, name: Text) -> Bool {
   @names.get(name) is some(records) and records.private_to.has(family)
 }
 
-pub spec fn same_harvests(was: Book, now: Book) -> Bool {
+pub type RecordKind = families | harvests | gifts | replies | joins | privacy
+
+// Every kind of record that isn't listed is as it was.
+pub spec fn changes_only(was: Book, now: Book, kinds: [RecordKind]) -> Bool {
+  (kinds.has(:families) or now.families == was.families)
+    and (kinds.has(:harvests) or same_harvests(was, now))
+    and (kinds.has(:gifts) or same_gifts(was, now))
+    and (kinds.has(:replies) or same_replies(was, now))
+    and (kinds.has(:joins) or now.joins == was.joins)
+    and (kinds.has(:privacy) or same_privacy(was, now))
+}
+
+spec fn same_harvests(was: Book, now: Book) -> Bool {
   every name: Text { now.harvests_of(name) == was.harvests_of(name) }
 }
 
-pub spec fn same_gifts(was: Book, now: Book) -> Bool {
+spec fn same_gifts(was: Book, now: Book) -> Bool {
   every name: Text { now.gifts_of(name) == was.gifts_of(name) }
 }
 
-pub spec fn same_privacy(was: Book, now: Book) -> Bool {
+spec fn same_privacy(was: Book, now: Book) -> Bool {
   every family: Text, name: Text {
     now.keeps_private(family, name) == was.keeps_private(family, name)
   }
 }
 
-pub spec fn same_replies(was: Book, now: Book) -> Bool {
+spec fn same_replies(was: Book, now: Book) -> Bool {
   every family: Text, year: Year { now.reply(family, year) == was.reply(family, year) }
 }
 

@@ -1,5 +1,5 @@
 // Copies a sheet of families into the book.
-import ./book { Book, Home, max_altitude, same_gifts, same_harvests, same_privacy, same_replies }
+import ./book { Book, Home, changes_only, max_altitude }
 import ./refusal { refusal }
 import ./sheet
 import ./spelling { Spellings }
@@ -7,11 +7,7 @@ import ./spelling { Spellings }
 // A family may only move if `is_correction`, since a second family with the same name would
 // otherwise take the first one's varieties to its own valley.
 pub fn record_families(edit book: Book, file: [u8], is_correction: Bool) -> Text {
-  claim same_replies(old book, book)
-  claim same_privacy(old book, book)
-    and same_harvests(old book, book)
-    and same_gifts(old book, book)
-  claim book.joins == old book.joins
+  claim changes_only(old book, book, [:families])
   claim every family, home in old book.families {
     book.families.has(family) and (is_correction or book.families[family] == home)
   }

@@ -1,12 +1,10 @@
 // The commands that take back a mistake, such as a misspelled name.
-import ./book { Book, Year, same_gifts, same_harvests, same_privacy, same_replies, without_row }
+import ./book { Book, Year, changes_only, without_row }
 import ./lookup { known_name, member_named }
 import ./refusal { refusal }
 
 pub fn forget_harvest(edit book: Book, year: Year, family_typed: Str, name_typed: Str) -> Text {
-  claim same_replies(old book, book)
-  claim same_privacy(old book, book) and same_gifts(old book, book)
-  claim book.joins == old book.joins and book.families == old book.families
+  claim changes_only(old book, book, [:harvests])
 
   // It removes the row that was named, and no other.
   claim if succeeds {
@@ -31,10 +29,7 @@ pub fn forget_harvest(edit book: Book, year: Year, family_typed: Str, name_typed
 }
 
 pub fn forget_family(edit book: Book, typed: Str) -> Text {
-  claim same_privacy(old book, book)
-    and same_harvests(old book, book)
-    and same_gifts(old book, book)
-  claim book.joins == old book.joins
+  claim changes_only(old book, book, [:families, :replies])
   claim if succeeds {
     every other: Text {
       book.families.get(other)

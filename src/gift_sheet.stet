@@ -1,5 +1,5 @@
 // Copies a sheet of gifts into the book.
-import ./book { Book, Tubers, Year, max_tubers, same_harvests, same_privacy, same_replies }
+import ./book { Book, Tubers, Year, changes_only, max_tubers }
 import ./gift_rules {
   check_means, check_one_name, check_year, gifts_have_harvests, gifts_have_one_name,
   makes_no_tubers, total_gifts,
@@ -22,16 +22,13 @@ spec fn gifts_last(was: Book, now: Book, year: Year, is_correction: Bool) -> Boo
 // The gifts are facts, so one may be more than was offered. A row of 0 says that it didn't happen,
 // and is allowed in any year, so that a misfiled gift can be taken back.
 pub fn record_gifts(edit book: Book, year: Year, file: [u8], is_correction: Bool) -> Text {
-  claim same_replies(old book, book)
+  claim changes_only(old book, book, [:gifts])
   claim gifts_last(old book, book, year, is_correction)
   claim gifts_have_harvests(old book, book)
   claim gifts_have_one_name(old book, book)
   claim if succeeds {
     every names in name_groups(old book) { makes_no_tubers(old book, book, names, year) }
   }
-
-  claim same_privacy(old book, book) and same_harvests(old book, book)
-  claim book.joins == old book.joins and book.families == old book.families
 
   has_harvest = book.has_harvest(year)
   families = Spellings(book.families.keys())

@@ -1,8 +1,5 @@
 // Copies a harvest sheet into the book, and points out what the secretary should look over.
-import ./book {
-  Book, Harvest, Home, Outcome, Year, max_altitude, max_tubers, same_gifts, same_harvests,
-  same_replies,
-}
+import ./book { Book, Harvest, Home, Outcome, Year, changes_only, max_altitude, max_tubers }
 import ./lookup { find_member }
 import ./refusal { refusal }
 import ./sheet { Row }
@@ -27,11 +24,9 @@ spec fn harvests_last(was: Book, now: Book, year: Year, is_correction: Bool) -> 
 // A row may only replace a different one if `is_correction`, since a sheet that's given the wrong
 // year would otherwise erase that year's records.
 pub fn record_harvest(edit book: Book, year: Year, file: [u8], is_correction: Bool) -> Text {
-  claim same_replies(old book, book)
+  claim changes_only(old book, book, [:harvests, :privacy])
   claim privacy_lasts(old book, book)
   claim harvests_last(old book, book, year, is_correction)
-  claim same_gifts(old book, book)
-  claim book.joins == old book.joins and book.families == old book.families
 
   families = Spellings(book.families.keys())
   known_names = book.names.keys()
@@ -94,10 +89,8 @@ fn says_private(row: Row) -> Bool { row.text("offered").equals_no_case_ascii("pr
 // Takes the families that wrote `private` beside each name. As with `papa private`, that covers all
 // of the variety's names, so that a later split doesn't free an offer under another of them.
 fn add_privacy_wishes(edit book: Book, private_to: Map<Text, List<Text>>) {
-  claim same_replies(old book, book)
+  claim changes_only(old book, book, [:privacy])
   claim privacy_lasts(old book, book)
-  claim same_harvests(old book, book) and same_gifts(old book, book)
-  claim book.joins == old book.joins and book.families == old book.families
 
   for names in name_groups(book) {
     for family in names.flat_map(name => copy private_to.get(name) else []) {

@@ -1,15 +1,11 @@
 // The commands that join two local names, and take them apart again.
-import ./book { Book, Join, same_gifts, same_harvests, same_privacy, same_replies }
+import ./book { Book, Join, changes_only }
 import ./lookup { known_name, member_named }
 import ./refusal { refusal }
 import ./variety { variety_named }
 
 pub fn join(edit book: Book, first_typed: Str, second_typed: Str, growers: [Text]) -> Text {
-  claim same_replies(old book, book)
-  claim same_privacy(old book, book)
-    and same_harvests(old book, book)
-    and same_gifts(old book, book)
-  claim book.families == old book.families
+  claim changes_only(old book, book, [:joins])
   claim every each in old book.joins { book.joins.has(each) }
 
   // It joins only the names that were typed, on the word of the families that were.
@@ -34,11 +30,7 @@ pub fn join(edit book: Book, first_typed: Str, second_typed: Str, growers: [Text
 }
 
 pub fn split(edit book: Book, first_typed: Str, second_typed: Str) -> Text {
-  claim same_replies(old book, book)
-  claim same_privacy(old book, book)
-    and same_harvests(old book, book)
-    and same_gifts(old book, book)
-  claim book.families == old book.families
+  claim changes_only(old book, book, [:joins])
   claim if succeeds {
     a = known_name(old book, first_typed)
     b = known_name(old book, second_typed)

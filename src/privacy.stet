@@ -1,13 +1,11 @@
 // The commands by which a family keeps a variety private, and shares it again. A join may be a
 // mistake, so `private` covers all of the variety's names, and `share` only the one that's typed.
-import ./book { Book, same_gifts, same_harvests, same_replies }
+import ./book { Book, changes_only }
 import ./lookup { known_name, member_named }
 import ./variety { linked, variety_named }
 
 pub fn keep_private(edit book: Book, family_typed: Str, name_typed: Str) -> Text {
-  claim same_replies(old book, book)
-  claim same_harvests(old book, book) and same_gifts(old book, book)
-  claim book.joins == old book.joins and book.families == old book.families
+  claim changes_only(old book, book, [:privacy])
 
   // It adds that family's wish under each of the variety's names, and changes no other wish.
   claim if succeeds {
@@ -34,9 +32,7 @@ pub fn keep_private(edit book: Book, family_typed: Str, name_typed: Str) -> Text
 }
 
 pub fn share(edit book: Book, family_typed: Str, name_typed: Str) -> Text {
-  claim same_replies(old book, book)
-  claim same_harvests(old book, book) and same_gifts(old book, book)
-  claim book.joins == old book.joins and book.families == old book.families
+  claim changes_only(old book, book, [:privacy])
 
   // It ends that family's wish under that very name, and changes no other wish.
   claim if succeeds {

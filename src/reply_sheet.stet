@@ -1,5 +1,5 @@
 // Copies a sheet of replies about the next fair into the book.
-import ./book { Book, Reply, Room, Year, same_gifts, same_harvests, same_privacy }
+import ./book { Book, Reply, Room, Year, changes_only }
 import ./lookup { find_member }
 import ./refusal { refusal }
 import ./sheet
@@ -16,12 +16,9 @@ spec fn replies_last(was: Book, now: Book, year: Int, is_correction: Bool) -> Bo
 
 // `year` needn't be a Year, since every number but the latest harvest's gets the same refusal.
 pub fn record_replies(edit book: Book, year: Int, file: [u8], is_correction: Bool) -> Text {
+  claim changes_only(old book, book, [:replies])
   claim if succeeds { (old book).season() is some(latest) and latest == year }
   claim replies_last(old book, book, year, is_correction)
-  claim same_privacy(old book, book)
-    and same_harvests(old book, book)
-    and same_gifts(old book, book)
-  claim book.joins == old book.joins and book.families == old book.families
 
   season = book.season()
     else fail refusal("replies are for the latest harvest, and no harvest is recorded yet")
