@@ -274,17 +274,19 @@ fn Diary.may_have_under(self, family: Family, names: [Name], at_harvest: Int? = 
   has
 }
 
-// Returns what the family offered and counted this season, and has given and received since.
-pub fn Diary.accounts(self, family: Family, name: Name) -> (Int, Int, Int, Int) {
+// What a family offered and counted of a variety this season, and has given and received since.
+pub data Accounts { offered: Int, counted: Int, given: Int, received: Int }
+
+pub fn Diary.accounts(self, family: Family, name: Name) -> Accounts {
   season = @season() else panic("there's no harvest")
   reports = @reports_of(family, name).filter(each => each.year == season)
   gifts = @gifts.filter(gift => gift.year >= season and @same(gift.name, name))
-  (
-    reports.sum(each => each.offered),
-    reports.sum(each => each.tubers()),
-    gifts.filter(gift => gift.giver == family).sum(gift => gift.tubers),
-    gifts.filter(gift => gift.receiver == family).sum(gift => gift.tubers),
-  )
+  Accounts {
+    offered: reports.sum(each => each.offered),
+    counted: reports.sum(each => each.tubers()),
+    given: gifts.filter(gift => gift.giver == family).sum(gift => gift.tubers),
+    received: gifts.filter(gift => gift.receiver == family).sum(gift => gift.tubers),
+  }
 }
 
 // The first name of each variety that has any records.
@@ -295,8 +297,8 @@ pub fn Diary.varieties(self) -> List<Name> {
 
 // The tubers that the family is known to have now.
 pub fn Diary.stock(self, family: Family, name: Name) -> Int {
-  (_, counted, given, received) = @accounts(family, name)
-  max(counted + received - given, 0)
+  accounts = @accounts(family, name)
+  max(accounts.counted + accounts.received - accounts.given, 0)
 }
 
 pub fn Diary.tubers(self, name: Name) -> Int { Family.all.sum(family => @stock(family, name)) }
@@ -306,8 +308,20 @@ pub fn Diary.valleys(self, name: Name) -> Set<Text> {
   Set.of(holders.map(family => copy @valley(family)))
 }
 
+pub type Danger = one_valley(Text) | dwindling(since: Int, fewer: Int) | few_tubers
+
+// Why the variety is at risk. One that nobody is known to have tubers of isn't.
+pub fn Diary.dangers(self, name: Name) -> List<Danger> {
+  var dangers = List<Danger>()
+  if @tubers(name) == 0 { return dangers }
+  if @valleys(name).keys() is [valley] { dangers.push(:one_valley(valley)) }
+  if @fall(name) is some((since, fewer)) { dangers.push(:dwindling(since, fewer)) }
+  if @tubers(name) < 30 { dangers.push(:few_tubers) }
+  dangers
+}
+
 // Returns the latest year since which a third of the tubers have gone, and how many have.
-pub fn Diary.fall(self, name: Name) -> (Int, Int)? {
+fn Diary.fall(self, name: Name) -> (Int, Int)? {
   season = try @season()
   names = @names_of(name)
   remaining = Family.all.sum(family => @counted(family, names, season) else 0)
@@ -392,8 +406,8 @@ pub fn Diary.is_coming(self, family: Family) -> Bool { @answer(family).is_coming
 // The family is coming, and could plant one more variety after those gifts.
 pub fn Diary.can_take(self, family: Family, planned: [Handover]) -> Bool {
   taken = planned.count(gift => gift.receiver == family) + @varieties().count(name => {
-    (_, counted, _, received) = @accounts(family, name)
-    received > 0 and counted == 0
+    accounts = @accounts(family, name)
+    accounts.received > 0 and accounts.counted == 0
   })
 
   room = @answer(family).room else return @is_coming(family)

@@ -3,7 +3,7 @@
 import csv
 import json
 import ./book { Book, Outcome }
-import ./diary { Answer, Count, Diary, Family, Handover, Name, Report, Season, Step }
+import ./diary { Accounts, Answer, Count, Diary, Family, Handover, Name, Report, Season, Step }
 import ./fair_list { fair_list, fair_sheet }
 import ./gift_sheet { record_gifts }
 import ./playing { play, take_step }
@@ -24,7 +24,7 @@ test "the gifts respect every family's offers and privacy" (steps: List<Step>) {
   season = diary.season() else return
   gifts = sheet_gifts(book, season)
   for gift in gifts {
-    (offered, counted, given, _) = diary.accounts(gift.giver, gift.name)
+    Accounts { offered, counted, given, .. } = diary.accounts(gift.giver, gift.name)
     asked = gifts
       .filter(each => each.giver == gift.giver and diary.same(each.name, gift.name))
       .sum(each => each.tubers)
@@ -84,7 +84,7 @@ fn can_spare(diary: Diary, family: Family, name: Name, planned: [Handover]) -> B
   leaving = (diary.gifts + planned).filter(
     gift => gift.year >= season and gift.giver == family and diary.same(gift.name, name)
   )
-  (offered, counted, _, _) = diary.accounts(family, name)
+  Accounts { offered, counted, .. } = diary.accounts(family, name)
   in_all = leaving.sum(gift => gift.tubers) + 1
   in_all <= offered and in_all * 2 <= counted and diary.reports.any(row => {
     by_name = leaving.filter(gift => gift.name == row.name).sum(gift => gift.tubers) + 1
@@ -101,8 +101,7 @@ test "a variety in one valley is sent to another whenever it can be" (steps: Lis
   for name in Name.all {
     var valleys = Set<Text>(), has_giver = false
     for family in Family.all {
-      (_, counted, given, received) = diary.accounts(family, name)
-      if counted + received > given { valleys.add(diary.valley(family)) }
+      if diary.stock(family, name) > 0 { valleys.add(diary.valley(family)) }
       if can_spare(diary, family, name, [])
           and not diary.is_private(family, name)
           and diary.is_coming(family) {
@@ -126,15 +125,6 @@ test "a variety in one valley is sent to another whenever it can be" (steps: Lis
   }
 }
 
-fn expected_reasons(diary: Diary, name: Name) -> List<Text> {
-  var reasons = List<Text>()
-  if diary.tubers(name) == 0 { return reasons }
-  if diary.valleys(name).size == 1 { reasons.push("known in only one valley") }
-  if diary.fall(name) is not none { reasons.push("dwindling") }
-  if diary.tubers(name) < 30 { reasons.push("few tubers") }
-  reasons
-}
-
 test "a variety at risk gets its two gifts, unless nobody can give or take one" (
   rows: ((Count, Count), (Count, Count))?,
   steps: List<Step>,
@@ -142,7 +132,7 @@ test "a variety at risk gets its two gifts, unless nobody can give or take one" 
   start = if rows is some((puka, wila)) { with_two_names(puka, wila) } else { [] }
   (book, diary) = play(start + steps)
   season = diary.season() else return
-  for name in diary.varieties().filter(each => not expected_reasons(diary, each).is_empty()) {
+  for name in diary.varieties().filter(each => not diary.dangers(each).is_empty()) {
     gifts = sheet_gifts(book, season).filter(gift => diary.same(gift.name, name))
     wanted = gifts_wanted(diary, name)
     expect gifts.size <= wanted
@@ -226,7 +216,7 @@ fn gifts_wanted(diary: Diary, name: Name) -> Int {
 
 fn listed_varieties(diary: Diary) -> List<Name> {
   diary.varieties()
-    .filter(name => not expected_reasons(diary, name).is_empty())
+    .filter(name => not diary.dangers(name).is_empty())
     .sorted_by(name => (diary.tubers(name), expected_title(diary, name)))
 }
 
@@ -290,6 +280,14 @@ fn is_open_name(diary: Diary, name: Name) -> Bool {
 
 fn expected_title(diary: Diary, name: Name) -> Text {
   diary.names_of(name).filter(each => is_open_name(diary, each)).map(each => each.name).join(" = ")
+}
+
+fn expected_reasons(diary: Diary, name: Name) -> List<Text> {
+  diary.dangers(name).map(danger => match danger {
+    :one_valley(_) => "known in only one valley"
+    :dwindling(_, _) => "dwindling"
+    :few_tubers => "few tubers"
+  })
 }
 
 fn expected_results(diary: Diary, gift: Handover) -> Text {

@@ -6,13 +6,12 @@ fn expected_state(diary: Diary, name: Name) -> Text {
   if not Family.all.any(family => diary.may_have(family, name)) { return "lost" }
   if diary.tubers(name) == 0 { return "unknown" }
 
-  var risks = List<Text>()
-  if diary.valleys(name).keys() is [valley] { risks.push("known only in {valley}") }
-  if diary.fall(name) is some((since, fewer)) {
-    risks.push("dwindling ({fewer} fewer than in {since})")
-  }
+  risks = diary.dangers(name).map(danger => match danger {
+    :one_valley(valley) => "known only in {valley}"
+    :dwindling(since, fewer) => "dwindling ({fewer} fewer than in {since})"
+    :few_tubers => "few tubers"
+  })
 
-  if diary.tubers(name) < 30 { risks.push("few tubers") }
   if risks.is_empty() { "secure" } else { risks.join(", ") }
 }
 
