@@ -19,6 +19,51 @@ fn sheet_gifts(book: Book, season: Season) -> List<Handover> {
   })
 }
 
+// After these gifts, the family could give one more tuber of the variety, under one of its names.
+fn can_spare(diary: Diary, family: Family, name: Name, planned: [Handover]) -> Bool {
+  season = diary.season() else panic("there's no harvest")
+  leaving = (diary.gifts + planned).filter(
+    gift => gift.year >= season and gift.giver == family and diary.same(gift.name, name)
+  )
+  Accounts { offered, counted, .. } = diary.accounts(family, name)
+  in_all = leaving.sum(gift => gift.tubers) + 1
+  in_all <= offered and in_all * 2 <= counted and diary.reports.any(row => {
+    by_name = leaving.filter(gift => gift.name == row.name).sum(gift => gift.tubers) + 1
+    (row.year, row.family) == (season, family)
+      and diary.same(row.name, name)
+      and by_name <= row.offered
+      and by_name * 2 <= row.tubers()
+  })
+}
+
+// The families that could be asked for some after those gifts, if they came.
+fn sparers(diary: Diary, name: Name, planned: [Handover]) -> List<Family> {
+  Family.all.filter(family => {
+    can_spare(diary, family, name, planned) and not diary.is_private(family, name)
+  })
+}
+
+// The families that could be given the variety, if they came and had room.
+fn takers(diary: Diary, name: Name) -> List<Family> {
+  Family.all.filter(family => {
+    diary.has_reported(family)
+      and not diary.may_have(family, name)
+      and not diary.is_private(family, name)
+  })
+}
+
+fn gifts_wanted(diary: Diary, name: Name) -> Int {
+  season = diary.season() else panic("there's no harvest")
+  made = diary.gifts.count(gift => diary.same(gift.name, name) and gift.year >= season)
+  max(2 - made, if diary.valleys(name).size == 1 { 1 } else { 0 })
+}
+
+fn listed_varieties(diary: Diary) -> List<Name> {
+  diary.varieties()
+    .filter(name => not diary.dangers(name).is_empty())
+    .sorted_by(name => (diary.tubers(name), expected_title(diary, name)))
+}
+
 test "the gifts respect every family's offers and privacy" (steps: List<Step>) {
   (book, diary) = play(steps)
   season = diary.season() else return
@@ -30,9 +75,7 @@ test "the gifts respect every family's offers and privacy" (steps: List<Step>) {
       .sum(each => each.tubers)
     expect asked + given <= offered and (asked + given) * 2 <= counted
     expect not diary.is_private(gift.giver, gift.name)
-    expect not diary.is_private(gift.receiver, gift.name)
-    expect not diary.may_have(gift.receiver, gift.name)
-    expect diary.has_reported(gift.receiver)
+    expect takers(diary, gift.name).has(gift.receiver)
     expect 1 <= gift.tubers <= 10
     expect diary.reports.any(each => {
       (each.year, each.family, each.name) == (season, gift.giver, gift.name) and each.offered > 0
@@ -78,44 +121,15 @@ test "each row of a harvest can afford the gifts that are listed under its name"
   }
 }
 
-// After these gifts, the family could give one more tuber of the variety, under one of its names.
-fn can_spare(diary: Diary, family: Family, name: Name, planned: [Handover]) -> Bool {
-  season = diary.season() else panic("there's no harvest")
-  leaving = (diary.gifts + planned).filter(
-    gift => gift.year >= season and gift.giver == family and diary.same(gift.name, name)
-  )
-  Accounts { offered, counted, .. } = diary.accounts(family, name)
-  in_all = leaving.sum(gift => gift.tubers) + 1
-  in_all <= offered and in_all * 2 <= counted and diary.reports.any(row => {
-    by_name = leaving.filter(gift => gift.name == row.name).sum(gift => gift.tubers) + 1
-    (row.year, row.family) == (season, family)
-      and diary.same(row.name, name)
-      and by_name <= row.offered
-      and by_name * 2 <= row.tubers()
-  })
-}
-
 test "a variety in one valley is sent to another whenever it can be" (steps: List<Step>) {
   (book, diary) = play(steps)
   season = diary.season() else return
   for name in Name.all {
-    var valleys = Set<Text>(), has_giver = false
-    for family in Family.all {
-      if diary.stock(family, name) > 0 { valleys.add(diary.valley(family)) }
-      if can_spare(diary, family, name, [])
-          and not diary.is_private(family, name)
-          and diary.is_coming(family) {
-        has_giver = true
-      }
-    }
-
+    valleys = diary.valleys(name)
     others = sheet_gifts(book, season).filter(gift => not diary.same(gift.name, name))
-    has_receiver = diary.reports.any(each => {
-      each.year == season
-        and not valleys.has(diary.valley(each.family))
-        and not diary.may_have(each.family, name)
-        and not diary.is_private(each.family, name)
-        and diary.can_take(each.family, others)
+    has_giver = sparers(diary, name, []).any(family => diary.is_coming(family))
+    has_receiver = takers(diary, name).any(family => {
+      not valleys.has(diary.valley(family)) and diary.can_take(family, others)
     })
 
     if valleys.size == 1 and has_giver and has_receiver {
@@ -132,19 +146,15 @@ test "a variety at risk gets its two gifts, unless nobody can give or take one" 
   start = if rows is some((puka, wila)) { with_two_names(puka, wila) } else { [] }
   (book, diary) = play(start + steps)
   season = diary.season() else return
-  for name in diary.varieties().filter(each => not diary.dangers(each).is_empty()) {
+  for name in listed_varieties(diary) {
     gifts = sheet_gifts(book, season).filter(gift => diary.same(gift.name, name))
     wanted = gifts_wanted(diary, name)
     expect gifts.size <= wanted
     expect Set.of(gifts.map(gift => gift.receiver)).size == gifts.size
 
-    open =
-      Family.all.filter(family => diary.is_coming(family) and not diary.is_private(family, name))
-    has_giver = open.any(family => can_spare(diary, family, name, gifts))
-    has_receiver = open.any(family => {
-      diary.has_reported(family)
-        and not diary.may_have(family, name)
-        and not gifts.any(gift => gift.receiver == family)
+    has_giver = sparers(diary, name, gifts).any(family => diary.is_coming(family))
+    has_receiver = takers(diary, name).any(family => {
+      not gifts.any(gift => gift.receiver == family)
         and diary.can_take(family, sheet_gifts(book, season))
     })
 
@@ -190,34 +200,6 @@ fn Gathering.play(self) -> (Book, Diary) {
   var (book, diary) = play(start + @steps)
   record_answers(edit book, edit diary, @answers)
   (book, diary)
-}
-
-// The families that today's rules would let take the variety, if they came and had room.
-fn takers(diary: Diary, name: Name) -> List<Family> {
-  Family.all.filter(family => {
-    diary.has_reported(family)
-      and not diary.may_have(family, name)
-      and not diary.is_private(family, name)
-  })
-}
-
-// The families that could be asked for some after those gifts, if they came.
-fn sparers(diary: Diary, name: Name, planned: [Handover]) -> List<Family> {
-  Family.all.filter(family => {
-    can_spare(diary, family, name, planned) and not diary.is_private(family, name)
-  })
-}
-
-fn gifts_wanted(diary: Diary, name: Name) -> Int {
-  season = diary.season() else panic("there's no harvest")
-  made = diary.gifts.count(gift => diary.same(gift.name, name) and gift.year >= season)
-  max(2 - made, if diary.valleys(name).size == 1 { 1 } else { 0 })
-}
-
-fn listed_varieties(diary: Diary) -> List<Name> {
-  diary.varieties()
-    .filter(name => not diary.dangers(name).is_empty())
-    .sorted_by(name => (diary.tubers(name), expected_title(diary, name)))
 }
 
 test "in two rounds, each variety gets a gift just when those who come can give and plant it" (
