@@ -4,39 +4,98 @@
 varieties from harvest to harvest, finds those that are dwindling or confined to one valley, and
 suggests gifts of seed for the next fair, with tips from the families who grow them.
 
-## Try it
+## How to run a season
+
+This example uses the sheets in example/. Run it from the project's top folder. First build the program:
 
     stet build
     cp tmp/main papa
 
+The records are kept in a file that we call the book. It's potatoes.json, unless `--book FILE` names
+another. Keep a copy of it.
+
+**1. Record the families,** with their valleys and altitudes. You only do this again when one joins or moves.
+
     ./papa families example/families.csv
+
+**2. Record the harvest.** Its sheet has a row for each variety that a family grew. The row says how many
+seed tubers the family has, how many of them it offers to others, and how the crop fared. A family
+that doesn't want to be asked for a variety has `private` in place of an offer. The 2026 sheet begins:
+
+    family,variety,tubers,offered,fared,tip
+    Quispe,Puka Mama,110,14,good,
+    Huamán,Puka Mama,55,,fair,
+    Huamán,Yana Imilla,95,10,good,
+    Huamán,Puma Maki,18,private,good,
+
+The example records the year before too, so that there's something to compare with:
+
     ./papa harvest 2025 example/harvest-2025.csv
     ./papa harvest 2026 example/harvest-2026.csv
+
+When two growers confirm that two local names are the same potato, join the names:
+
     ./papa join "Yana Imilla" "Ch'iyar Imilla" --by Huamán --by Mamani
+
+**3. See which varieties need care.**
+
     ./papa status
+
+This report is for you alone, since it shows private varieties too. `Families` counts those that have
+tubers now, and `Unknown` counts the others that may have some.
+
+    After the 2026 harvest: 3 at risk, 1 unknown, 1 lost, 1 secure.
+
+    Variety       Tubers  Families  Unknown  Valleys  State
+    Puma Maki         18         1        0        1  known only in Lares, few tubers
+    Q'ello Runtu      70         1        0        1  known only in Pisac, dwindling (80 fewer than in 2025)
+    Puka Mama        165         2        0        1  known only in Lares
+    Suytu              ?         0        1        0  unknown
+    Ruk'i              0         0        0        0  lost
+
+    Didn't report, so unknown: Yupanqui
+
+**4. Record who's coming to the fair, and print the suggested gifts.**
+
+    ./papa replies 2026 example/replies-2026.csv
     ./papa fair
 
-Part of the fair's list:
+Everyone may see this list, so it leaves out Huamán's private Puma Maki.
+
+    Seed fair after the 2026 harvest: 3 gifts suggested.
+
+    Q'ello Runtu (known in only one valley, dwindling)
+      Condori (Pisac) gives 10 Q'ello Runtu to Ccori (Ocongate, 3950 m)
+        Results at 3800-3999 m: none yet
+      Tip from Condori (3300 m, 2025): Store the seed with muña to keep moths away.
 
     Puka Mama (known in only one valley)
       Quispe (Lares) gives 10 Puka Mama to Mamani (Pisac, 3850 m)
         Results at 3800-3999 m: 3 good, 1 fair
-      Quispe (Lares) gives 4 Puka Mama to Ccori (Ocongate, 3950 m)
-        Results at 3800-3999 m: 3 good, 1 fair
+      Quispe (Lares) gives 4 Puka Mama to Condori (Pisac, 3300 m)
+        Results at 3200-3399 m: none yet
       Tip from Quispe (3900 m, 2025): Plant after the first rains and hill it twice.
 
-Record who's coming, and print a slip for each family to bring along:
+**5. Print a slip for each family to bring along.**
 
-    ./papa replies 2026 example/replies-2026.csv
     ./papa slips
 
-Take the same gifts to the fair as a sheet, amend it to what really happened, and record it:
+Each slip says what to bring and what to take home. These are the first two:
+
+    Quispe (Lares), for the fair after the 2026 harvest
+      Bring 14 Puka Mama: 10 for Mamani (Pisac), 4 for Condori (Pisac)
+
+    Ccori (Ocongate), for the fair after the 2026 harvest
+      Take home 10 Q'ello Runtu from Condori (Pisac)
+        Results at 3800-3999 m: none yet
+        Tip from Condori (3300 m, 2025): Store the seed with muña to keep moths away.
+
+**6. Record the gifts that were made.** Take the suggested gifts to the fair as a sheet, amend it to what
+really happened, and record it. The last command shows one variety's history, which now has those gifts.
 
     ./papa fair --csv > gifts.csv
     ./papa gifts 2026 gifts.csv
     ./papa variety "Puka Mama"
-
-The records are kept in potatoes.json, or in the file that `--book FILE` names. Keep a copy of it.
 
 ## Commands
 

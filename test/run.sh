@@ -11,15 +11,28 @@ expect() {
   grep -qF -- "$text" out || { echo "$*: expected '$text', but got: $(cat out)"; exit 1; }
 }
 
+# Checks that the README shows the text that's piped in, exactly.
+shown() {
+  text=$(sed 's/^./    &/')
+  case $(cat "$(dirname "$0")/../README.md") in
+    *"${text:?nothing was printed}"*) ;;
+    *) echo "README.md doesn't show: $text"; exit 1 ;;
+  esac
+}
+
+head -n 5 example/harvest-2026.csv | shown
 expect 'Lares: 2 families' families example/families.csv
 expect 'Recorded 7 rows' harvest 2025 example/harvest-2025.csv
 expect 'Puma Maki' harvest 2026 example/harvest-2026.csv
 expect 'Now one variety' join 'Yana Imilla' "Ch'iyar Imilla" --by Huamán --by Mamani
 expect '3 at risk, 1 unknown, 1 lost, 1 secure' status
+shown < out
 expect 'Quispe (Lares) gives 4 Puka Mama to Ccori' fair
 if grep -F 'Puma Maki' out; then exit 1; fi
 
 expect 'No reply yet: Condori, Huamán' replies 2026 example/replies-2026.csv
+"$PROGRAM" fair | shown
+"$PROGRAM" slips | sed -n 1,7p | shown
 expect 'Bring 14 Puka Mama: 10 for Mamani (Pisac), 4 for Condori (Pisac)' slips Quispe
 expect "Take home 10 Q'ello Runtu from Condori (Pisac)" slips Ccori
 
