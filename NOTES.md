@@ -3,8 +3,9 @@
 ## Rules that must always hold
 1. No family is asked for more tubers than it offered, counting what it has already given, or for the
    seed that it needs to keep a variety going.
-2. A variety that a family keeps private, under any of its names, is neither asked of that family nor
-   revealed by the fair's list or the slips. A private name stays private, from year to year and
+2. Private means both "don't ask" and "don't tell". No family is asked for a variety that it keeps
+   private, under any of its names, and neither the fair's list nor the slips show that it has it, or
+   its tips and results for it. A name that it keeps private stays private, from year to year and
    whatever is joined or split meanwhile, until the family shares that very name.
 3. Two local names are joined only when growers confirm it.
 4. A family that didn't report is unknown, and its varieties are never declared lost. That includes a
@@ -59,9 +60,6 @@
 - A family's last word stands. One that reported 0 tubers no longer has that variety, even if it's
   silent later. One that had some, or gave or received some, may have it until it reports a later
   harvest, and stays unknown for good if it never does.
-- Once names are joined, a family's report under one of them is its report on the whole variety,
-  unless it has ever listed two of them in one harvest. Then it keeps them apart, and a name that it
-  leaves out is unknown until it reports under that name again.
 
 ### Falls
 - A fall is counted among the families that had a row in the earlier year, and those that their seed
@@ -75,9 +73,8 @@
   Yana, and then 50 and 50, is a fall of 50 until a row of 0 Puka is recorded for the middle year.
 
 ### Privacy
-- Private means both "don't ask" and "don't tell". The fair's list and the slips don't show a family's
-  private variety, or its tips and results for it, but the secretary's own reports do. Private tubers
-  count toward a variety's safety, even if it's one tuber in a second valley.
+- The secretary's own reports show private varieties, with their tips and results. Private tubers count
+  toward a variety's safety, even if it's one tuber in a second valley.
 - `papa private`, and `private` in a sheet, cover all the names that the variety has then, even after
   a split. A sheet does so however old its harvest, and so undoes a `share`. `split` doesn't say when it
   frees an offer under a name that was joined later.

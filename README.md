@@ -170,96 +170,54 @@ such families have gets no line.
       Yana: Mamani (Pisac)
       Maki: Huaman (Lares), Ccori (Ocongate), Quispe (Lares) and 2 more
 
-## What's proved, and what's tested
+## Limits to know
 
-Proved, for any records:
-- **Offers.** A family is asked for a variety only if the whole fair's gifts from it, plus those it's
-  recorded as making since the latest harvest, come to no more than it offered then, and no more than
-  half of what it counted. That holds for joined names together, and for the one name that a gift is
-  listed under.
-- **Each variety once.** Every name is in exactly one variety. Each variety that's found at risk is
-  planned exactly once, and no other is. Apart from the next rule, finding the risks is only tested.
+- Once names are joined, a family's row under one of them counts for them all. That includes a 0 that
+  was recorded before the join, so a join can make a variety lost. But a family that has ever listed two
+  of the names in one harvest keeps them apart, and a name that it leaves out is unknown until it's listed
+  again.
+- A name that's joined to a variety after a family made it private is private only while it stays joined.
+- Giving seed under a private name can put that name on the fair's list.
+- A family's private tubers still affect which gifts are suggested. So does a gift to it of a private
+  variety, which takes a place of its room.
+
+## What's proved, and what's only tested
+
+A proof covers every possible book, while a test covers only the cases that it tries. The proofs are
+about the records and the plans that are made from them, and not about sheets, files or printed text.
+
+These rules are proved:
+- **Offers.** No family is asked for more than it offered, or for more than half of what it counted.
+  Both limits include what it has already given since the harvest.
+- **Attendance.** No gift is planned from or to a family that isn't coming or didn't report, or beyond
+  its receiver's room.
+- **Privacy.** A family that keeps a variety private is never picked to give or receive it, to be
+  named as its grower, or to supply its tips and results. Only `share` ends a wish to keep a name private.
+- **Joins.** A join is recorded only when a grower of one name and a different grower of the other confirm
+  it. Two names are one variety just when a chain of such joins links them.
+- **Losses.** A variety is found lost just when every family that counted, gave or received it has since
+  reported none, and every family that keeps it private has had a row for it.
 - **Falls.** A variety that somebody has tubers of is found dwindling if its total has fallen by a third
-  since one of the three years before, whatever gifts were made. That's for two harvests at which every
-  family that may have had it counted it, under each name if it keeps them apart. The size of a fall, a
-  fall with silent growers, and that nothing else is called dwindling, are only tested.
-- **Who's coming.** No gift is planned from or to a family that replied `no` for the latest harvest.
-  A family is down for gifts only if they all fit in its room, beside the new varieties that it has been
-  given since that harvest. That room is used when it can be, and in two rounds, is only tested.
-- **Privacy at the fair.** No gift is planned from or to a family that keeps the variety private,
-  under any of its names, or to one that didn't report. The list and the slips take no tip or result
-  from a family that keeps it private. Nor is such a family picked as one whose seed could be fetched.
-  A name is picked for a title only if a family that doesn't keep the variety private has reported it,
-  or been given seed under it. So giving seed under a private name can make that name public. That
-  nothing else gets printed is only tested.
-- **Growers.** The families that are picked as a variety's growers are just those that have tubers of
-  it now and don't keep it private. Each is there once, the one with the most tubers first, and a tie
-  in order of name. Which varieties get a line of growers, and that it names the first three and counts
-  the rest, is only tested.
-- **Privacy lasts.** Only `share` takes away a family's wish to keep a name private. Recording a
-  sheet, joining, splitting and forgetting never do. `private` adds that one family's wish under each
-  of the variety's names, and `share` ends it under just the name that was typed. Neither changes
-  anything else. But a name that's joined to the variety after the wish was made is private only for as
-  long as it's joined.
-- **Other records stay.** A sheet changes no other year, and no other kind of record, except that a
-  harvest sheet can add privacy. Without `--correct` it changes no recorded harvest, gift or reply,
-  and no member's valley or altitude, and even with it no harvest row or reply is lost. Replies are
-  accepted only for the latest harvest. `forget` removes just the row that was named, or the family
-  and its replies, and `join` and `split` touch only the join of their two names.
-- **Gifts have a harvest.** A sheet adds a gift, or changes its size, only in a year for which some
-  family has reported a harvest.
-- **A gift has one name.** A sheet never adds a gift beside one with the same year, giver and receiver
-  under a joined name. That a row of 0 under the other name is refused is only tested.
-- **No tubers out of nothing.** An accepted sheet doesn't raise a family's gifts of a variety from that
-  harvest above what it counted and was given, under all the names, if it has a row for that year.
-- **Joins.** Only `join` records one, and only when two different families confirm it: one that
-  has grown the first name, in any year, and one that has grown the second. Two names count as one
-  variety just when a chain of recorded joins links them.
-- **Losses.** A variety is found lost just when every family that counted, gave or received it has
-  reported none in a later year, and every family that keeps it private has had a row for it. So it
-  isn't lost while such a family stays silent. But with joined names, a family's 0 under one name counts
-  for them all, even if it was recorded before the join. The exception is a family that has listed two
-  of them in one harvest, which has to report none under each name that it had.
+  since one of the three years before. That's when every family that may have had it counted it at both
+  harvests, under each name if it keeps them apart.
+- **Planning.** Each variety that's found at risk is planned once, and no other is. The families picked
+  as its growers are just those that have tubers now and don't keep it private, with the most tubers first.
+- **Records.** A command changes only its own kinds of record, and a sheet changes no other year's.
+  Without `--correct`, a sheet changes no recorded harvest, gift, reply, valley or altitude.
+- **Gifts.** No accepted sheet adds a gift in a year with no harvest, or under a second name. Nor does
+  it raise a family's gifts above what it counted and was given, if it has a row for that year.
 
-The proofs are about the book in memory and the plans that are made from it. They stop short of
-reading a sheet, matching a spelling, the file and the printed text. They also don't say that a good
-command is accepted, or that any gift is suggested.
+These are only tested, many of them against a plain diary of four families, three names and three
+years (src/diary.tests):
+- Sheets are read as written, spellings are matched, good commands are accepted, and mistakes are refused.
+- The figures and the other risks in `status` are right. That includes the size of a fall, a fall with
+  silent growers, and that nothing else is called dwindling.
+- A gift is suggested whenever one is possible, in two rounds, and goes to the best valley and altitude.
+- The printed reports are right. The fair's list, its sheet and the slips have the same gifts, and
+  print nothing that's private.
+- A refused sheet leaves the book as it was. Two runs at once, a power cut or a failing disk leave
+  either the old records or the new ones.
+- The commands work on 400 families and 3,000 names over 10 harvests (test/large.sh).
 
-Only tested, by examples and by generated histories that are compared with a plain diary
-(src/diary.tests). Those have four families, three names and three years, and every command that
-writes:
-- That a sheet's rows are recorded as written, `private` among them, that `--correct` changes only
-  the rows in the sheet, that a harvest keeps its altitude and its tip, that `harvest` tells of
-  ignored offers, that `share` lists the names that are left, and that good commands are accepted.
-- The figures and risks in `status`, and that the book reads back as it was written. Other generated
-  records check that neither gifts nor missing rows make a steady variety dwindle, that a fall is that of
-  the plain totals when everyone counts and each new grower was given its seed, that gifts don't change
-  it when some were silent, and that a name left out of an earlier year counts as a silent family does.
-- That a sheet of several gifts is refused just when the rules above say so, and the fair's never is.
-- That the fair's sheet keeps the rules above, that the printed list and the slips have the same gifts
-  and the right names, tips and results, that in each round a gift is suggested when one is possible,
-  that the list names just the seed that only absent families can spare, and that it has the right
-  lines of growers.
-- That none of those three changes with a private family's offers, tips or results, or with the
-  spelling of a private name. Its count of tubers does affect them, and so does a gift that takes a
-  place of its room.
-
-Only tested, by other generated inputs:
-- That each line of a sheet is read as one row, and that a line break in any cell, or a quote that's
-  left open, is refused at its own row.
-- That a gift's receiver is chosen by its valley, the results in its band and the distance from the
-  giver's plot, as above.
-
-Only tested by examples:
-- Other spellings, malformed sheets, the command line, the `variety` report, the notice about gifts
-  from an earlier harvest, the line of families with no reply yet, and the words of a refusal.
-- That a refused sheet leaves the file as it was.
-- That two runs at once, a kill, a power cut or a failing disk leave the old records or the new
-  ones.
-- Size: test/large.sh runs 400 families and 3,000 names over 10 harvests, with and without replies,
-  records a sheet of 23,600 gifts, and checks the line of growers of every variety once the fair's gifts
-  are made.
-
-Checked whenever the book is read: that harvests, gifts, replies and wishes for privacy name only
-members, that no harvest, gift or reply is there twice, that no offer is above its count, and that each
-join has two families' word.
+Whenever the book is read, it's checked for strangers, repeated records, offers above their counts, and
+joins without two families' word. `stet prove --list-claims` lists all that's proved, in its exact words.
