@@ -52,11 +52,13 @@ pub fn check_one_name(
     }
   }
 
+  if book.gift(name, year, giver, receiver) is not none { return }
   names = groups.first_where(group => group.has(name)) else panic("every name is in a variety")
-  recorded_under = names.filter(each => book.gift(each, year, giver, receiver) is not none)
-  if recorded_under.first() is some(other) and not recorded_under.has(name) {
-    gift = "{giver}'s gift of {name} to {receiver}"
-    fail refusal("{gift} is recorded under {other}, so use that name")
+  for other in names {
+    if other != name and book.gift(other, year, giver, receiver) is not none {
+      gift = "{giver}'s gift of {name} to {receiver}"
+      fail refusal("{gift} is recorded under {other}, so use that name")
+    }
   }
 }
 
