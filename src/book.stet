@@ -119,7 +119,7 @@ pub spec fn Book.keeps_private(self, family: Text, name: Text) -> Bool {
   @names.get(name) is some(records) and records.private_to.has(family)
 }
 
-pub type RecordKind = families | harvests | gifts | replies | joins | privacy
+pub spec type RecordKind = families | harvests | gifts | replies | joins | privacy
 
 // Every kind of record that isn't listed is as it was.
 pub spec fn changes_only(was: Book, now: Book, kinds: [RecordKind]) -> Bool {
