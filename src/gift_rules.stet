@@ -54,12 +54,8 @@ pub fn check_one_name(
 
   if book.gift(name, year, giver, receiver) is not none { return }
   names = groups.first_where(group => group.has(name)) else panic("every name is in a variety")
-  for other in names {
-    if other != name and book.gift(other, year, giver, receiver) is not none {
-      gift = "{giver}'s gift of {name} to {receiver}"
-      fail refusal("{gift} is recorded under {other}, so use that name")
-    }
-  }
+  other = names.first_where(each => book.gift(each, year, giver, receiver) is not none) else return
+  fail refusal("{giver}'s gift of {name} to {receiver} is recorded under {other}, so use that name")
 }
 
 // Rule 3: a family can't give more than it had. `names` is all the names of one variety.
