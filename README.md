@@ -184,7 +184,8 @@ such families have gets no line.
 ## What's proved, and what's only tested
 
 A proof covers every possible book, while a test covers only the cases that it tries. The proofs are
-about the records and the plans that are made from them, and not about sheets, files or printed text.
+about the records and the plans that are made from them. They stop short of reading a sheet, saving the
+file and printing the text.
 
 These rules are proved:
 - **Offers.** No family is asked for more than it offered, or for more than half of what it counted.
@@ -204,8 +205,8 @@ These rules are proved:
   as its growers are just those that have tubers now and don't keep it private, with the most tubers first.
 - **Records.** A command changes only its own kinds of record, and a sheet changes no other year's.
   Without `--correct`, a sheet changes no recorded harvest, gift, reply, valley or altitude.
-- **Gifts.** No accepted sheet adds a gift in a year with no harvest, or under a second name. Nor does
-  it raise a family's gifts above what it counted and was given, if it has a row for that year.
+- **Gifts.** No accepted sheet adds a gift in a year with no harvest, or repeats a gift under a joined
+  name. Nor does it raise a family's gifts above what it counted and was given, if it has a row for that year.
 
 These are only tested, many of them against a plain diary of four families, three names and three
 years (src/diary.tests):
